@@ -1,0 +1,23 @@
+test "a share is rounded to the nearest pesewa, and a half goes up" {
+  expect share(1, 0.49) == 0 and share(1, 0.5) == 0.01
+  expect share(3, 0.75) == 0.02 and share(2, 0.75) == 0.02
+  expect share(1_000_000, 100) == 1_000_000
+}
+
+test "amounts are read as people type them" {
+  expect read_amount(each("1250.5", "1,250.50", " 1250.50 ")) == 1250.5
+  expect read_amount(".5") == 0.5
+  expect read_rate(each("0.75", "0.75%", ".75")) == 0.75
+  expect read_whole("12,000") == 12_000
+}
+
+test "a number that would have to be guessed at or rounded is refused" {
+  expect read_amount(each("", ".", "1,5", "0,500", "1.005", "-1", "1.2.3", "1000000.01", "5%"))
+    is none
+  expect read_rate(each("100.01", "0.125", "%")) is none
+  expect read_whole(each("1.5", "99999999999999999999")) is none
+}
+
+test "what's shown can be typed back" (amount: Amount, rate: Percent) {
+  expect read_amount(show(amount)) == amount and read_rate(show_rate(rate)) == rate
+}
