@@ -26,6 +26,12 @@ pub fn share(amount: Amount, rate: Percent) -> Amount {
 // As in 1,250.50.
 pub fn show(sum: Cedis) -> Text { sum.text().with_commas() }
 
+// Shows a total that may be too large for Cedis.
+pub fn show_total(pesewas: i128) -> Text {
+  sign = if pesewas < 0 { "-" } else { "" }
+  "{sign}{pesewas.abs() / 100}.{Int(pesewas.abs() % 100).zero_pad(2)}".with_commas()
+}
+
 // As in 0.75%.
 pub fn show_rate(rate: Percent) -> Text { "{rate.text().without_trailing_zeros()}%" }
 

@@ -21,3 +21,7 @@ test "a number that would have to be guessed at or rounded is refused" {
 test "what's shown can be typed back" (amount: Amount, rate: Percent) {
   expect read_amount(show(amount)) == amount and read_rate(show_rate(rate)) == rate
 }
+
+test "a total is shown as any other sum is" (pesewas: Int) {
+  expect show_total(pesewas) == show(Cedis.units(pesewas))
+}
