@@ -1,0 +1,91 @@
+// Says in words what's wrong with a table, for the screen and for the exported list.
+import unicode
+import ./band { Band }
+import ./coverage { Fault }
+import ./money { Amount, Cedis, show }
+import ./review { Dodge, Review }
+import ./splits
+import ./ways { Way }
+
+pub table Kind | title: Str {
+  gap          | "Gap"
+  overlap      | "Overlap"
+  loss         | "Loss"
+  avoidable    | "Easily avoided"
+}
+
+pub data Finding { kind: Kind, text: Text }
+
+// Gaps and overlaps come first, since they stop the tariff from being exported.
+pub fn list(review: Review) -> List<Finding> {
+  var found = review.faults.map(fault => of_fault(fault))
+  for at, band in review.pricing.bands {
+    name = "Band {at + 1} ({range(band.from, band.to)})"
+    if review.bands[at].loss is some(amount) {
+      found.push(Finding { kind: :loss, text: "{name} {loss_text(band, amount)}" })
+    }
+
+    if review.bands[at].dodge is some(dodge) {
+      found.push(Finding { kind: :avoidable, text: "{name}. {dodge_text(dodge)}" })
+    }
+  }
+
+  found
+}
+
+pub fn of_fault(fault: Fault) -> Finding {
+  amounts = range(fault.from, fault.to)
+  if fault.bands == 0 {
+    return Finding { kind: :gap, text: "No band covers {amounts}." }
+  }
+
+  Finding { kind: :overlap, text: "{fault.bands} bands cover {amounts}." }
+}
+
+fn loss_text(band: Band, amount: Amount) -> Text {
+  (fee, commission) = (band.fee(amount), band.commission(amount))
+  "loses up to {show(commission - fee)} a payment. On {show(amount)} the fee is {show(fee)} and "
+    + "the agent gets {show(commission)}."
+}
+
+fn dodge_text(dodge: Dodge) -> Text {
+  (split, way) = (dodge.split, dodge.way)
+  "Sending {split.cedis.with_commas()} as {pieces(way)} costs {show(way.cost)} in place of "
+    + "{show(split.fee)}, which saves {show(split.saving(way))}."
+}
+
+fn range(from: Cedis, to: Cedis) -> Text {
+  if from == to { show(from) } else { "{show(from)} to {show(to)}" }
+}
+
+// As in 2×500 + 20.
+pub fn pieces(way: Way) -> Text {
+  way.parts.reversed()
+    .map(part => {
+      cedis = part.cedis.with_commas()
+      if part.times == 1 { cedis } else { "{part.times.with_commas()}×{cedis}" }
+    })
+    .join(" + ")
+}
+
+// Says how far the search for splits went, so that silence about a band isn't taken for a pass.
+pub fn scope(review: Review) -> Text {
+  last = splits.last_checked(review.pricing)
+  found = "Whole-cedi amounts up to {last.with_commas()} that are cheaper in pieces: "
+    + "{review.splits.size.with_commas()}."
+  is_complete = review.pricing.limits.largest < Cedis(last + 1)
+  if is_complete { found } else { "{found} Larger amounts aren't checked." }
+}
+
+// The list of loss-making and easily avoided bands, as it's exported.
+pub fn report(review: Review) -> Text {
+  var text = "Loss-making and easily avoided bands (all sums in GHS)\n\n"
+  rows: List<List<Text>> = list(review).map(finding => [Text(finding.kind.title), finding.text])
+  text.add(if rows.is_empty() { "None found.\n" } else { unicode.format_table(rows, []) })
+  text.add("\nA band is easily avoided if at most {splits.easy_payments} whole-cedi payments ")
+  text.add(
+    "in place of one save {show(max(review.pricing.limits.easy_saving, money.pesewa))} or more.\n"
+  )
+  text.add("{scope(review)}\n")
+  text
+}
