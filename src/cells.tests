@@ -1,0 +1,44 @@
+import ./pricing { sample }
+
+fn every_cell(row: Size) -> List<Cell> {
+  LimitField.all.map(field => Cell.limit(field))
+    + BandField.all.map(field => Cell.band(row, field))
+    + PaymentField.all.map(field => Cell.payment(row, field))
+}
+
+test "typing what a cell shows changes nothing" {
+  var pricing = sample()
+  for cell in every_cell(each(0..5)) { cell.set(edit pricing, cell.text(pricing)) }
+  expect pricing == sample()
+}
+
+test "a value goes into its own cell and no other" {
+  for cell in every_cell(1) {
+    var pricing = sample()
+    cell.set(edit pricing, "77")
+    expect cell.text(pricing) is "77" | "77.00" | "77%"
+    expect every_cell(1).filter(other => other.text(pricing) != other.text(sample())) == [cell]
+  }
+}
+
+test "an empty cap is no cap" {
+  var pricing = sample()
+  Cell.band(4, :cap).set(edit pricing, "")
+  expect pricing.bands[4].cap is none
+}
+
+test "a value that doesn't fit is refused" {
+  (cell, typed) = each(
+    (Cell.band(1, :from), "250.01"),
+    (Cell.band(1, :to), "50"),
+    (Cell.band(1, :flat), ""),
+    (Cell.band(1, :rate), "101"),
+    (Cell.limit(:smallest), "0"),
+    (Cell.limit(:largest), "0.99"),
+    (Cell.limit(:check_up_to), "10001"),
+    (Cell.payment(0, :count), "-1"),
+  )
+  var pricing = sample()
+  expect cell.set(edit pricing, typed) fails Refusal { .. }
+  expect pricing == sample()
+}
