@@ -1,7 +1,7 @@
 // What the screen shows, and what each key does.
 import extra/term_ui as ui
 import extra/tui { Run, Style }
-import ./app { App }
+import ./app { App, Draft }
 import ./cells { BandField, Cell, LimitField, PaymentField }
 import ./findings
 import ./money { show_total }
@@ -20,6 +20,11 @@ pub const theme = ui.Theme { selection: strong, inactive_selection: plain }
 // This runs again after every key or timer, so change the state only inside a handler, such as
 // `if ui.is_pressed(…)`.
 pub fn show(edit app: App) {
+  ui.intercept_keys(event => {
+    app.notice = none
+    type_in_draft(edit app, event)
+  })
+
   ui.autofocus("bands")
   revenue_line(app)
   limits_line(edit app)
@@ -29,9 +34,69 @@ pub fn show(edit app: App) {
     findings_pane(app.review)
   })
 
-  ui.label(" {focused_cell(app)?.hint() else ""}", style: muted)
-  ui.label(" ←↑↓→ move  Tab next pane  q quit")
+  footer(app)
+  if focused_cell(app) is some(cell) { start_draft_on_key(edit app, cell) }
   if ui.is_pressed(:char('q')) { ui.quit() }
+}
+
+fn start_draft_on_key(edit app: App, cell: Cell) {
+  for char in "0123456789.".chars {
+    if ui.is_pressed(:char(char)) { app.draft = Draft { cell, text: "{char}" } }
+  }
+
+  if ui.is_pressed(:enter) {
+    app.draft = Draft { cell, text: cell.text(app.review.pricing) }
+  }
+
+  if ui.is_pressed(:backspace) or ui.is_pressed(:delete) { app.draft = Draft { cell, text: "" } }
+}
+
+// Returns true if a draft took the event. As in a spreadsheet, moving away accepts the draft.
+fn type_in_draft(edit app: App, event: tui.Event) -> Bool {
+  edit draft = app.draft else return false
+  match event {
+    :key(:char(char), :plain) => draft.text.push_char(char)
+    :paste(text) => draft.text.add(text.trim())
+    :key(:backspace, _) => _ = draft.text.pop()
+    :key(:escape, _) => app.draft = none
+    :key(:enter, _) => _ = app.accept_draft()
+    :key(:up | :down | :left | :right | :tab, _) => return not app.accept_draft()
+    :key(:char('c' | 'l' | 'z'), :ctrl) => return false
+    else => {}
+  }
+
+  true
+}
+
+fn footer(app: App) {
+  ui.column(padding: (1, 0), () => {
+    match app.notice {
+      some(:done(message)) => ui.text(message, style: Style { color: :green })
+      some(:refused(message)) => ui.text(message, style: bad)
+      none => ui.label(focused_cell(app)?.hint() else "", style: muted)
+    }
+
+    if app.draft is some(draft) {
+      ui.styled_text([
+        Run { text: "{draft.cell.title()}: " },
+        Run { text: "{draft.text}_", style: Style { color: :cyan, bold: true } },
+      ])
+      key_line([("Enter", "accept"), ("Esc", "cancel")])
+    } else {
+      key_line([("←↑↓→", "move"), ("Tab", "next pane"), ("0-9 or Enter", "edit")])
+      key_line([("q", "quit")])
+    }
+  })
+}
+
+fn key_line(keys: [(Str, Str)]) {
+  var runs = List<Run>()
+  for (key, action) in keys {
+    runs.push(Run { text: key, style: strong })
+    runs.push(Run { text: " {action}  ", style: muted })
+  }
+
+  ui.styled_text(runs, wraps: false)
 }
 
 fn focused_cell(app: App) -> Cell? {
@@ -57,13 +122,28 @@ fn after_arrows<T: Copy + Equal>(fields: [T], field: T) -> T {
 
 fn revenue_line(app: App) {
   total = app.review.revenue
+  change = total.net() - app.opening_net
   ui.styled_text([
     Run {
       text: " Net GHS {show_total(total.net())}",
       style: if total.net() < 0 { bad } else { strong },
     },
+    Run {
+      text: if change == 0 {
+        ""
+      } else {
+        " ({if change > 0 { "+" } else { "" }}{show_total(change)})"
+      },
+      style: Style { color: if change > 0 { :green } else { :red } },
+    },
     Run { text: "   Fees {show_total(total.fees)}   Commissions {show_total(total.commissions)}" },
   ])
+  if total.left_out > 0 {
+    ui.text(
+      " Left out, as no single band prices them: {total.left_out.with_noun("payment", "payments")}",
+      style: bad,
+    )
+  }
 }
 
 fn limits_line(edit app: App) {

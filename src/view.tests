@@ -49,3 +49,42 @@ test "the arrows and Tab move between cells" {
   expect cursor_after("\t{down}{right}") == "25,000"
   expect cursor_after("{back_tab}{right}{right}") == "2,000"
 }
+
+test "typing a number changes the cell, the revenue and the findings" {
+  // The second band's commission falls by 0.10 on 43,000 payments.
+  screen = screen_of(sample(), "{down}{right.repeat(5)}.5\r")
+  expect screen.contains("Net GHS 72,050.00 (+4,300.00)") and not screen.contains("Loss")
+}
+
+test "a gap is reported, and its payments are left out of the revenue" {
+  screen = screen_of(sample(), "{down}60\r")
+  expect screen.contains("Gap: No band covers 50.01 to 59.99.")
+  expect screen.contains("no single band prices them: 25,000 payments")
+  expect has_row(screen, "55.00 25,000 no fee")
+}
+
+test "Enter edits what's there, and Backspace starts from nothing" {
+  expect cursor_after("\t{right}\r\x7f1\r") == "40,001"
+  expect cursor_after("{down.repeat(4)}{right.repeat(4)}\x7f\r") == "none"
+}
+
+test "Esc drops what was typed" {
+  expect screen_of(sample(), "25\x1b") == screen_of(sample(), "")
+}
+
+test "a value that's refused stays to be corrected" {
+  screen = screen_of(sample(), "2q{down}")
+  expect screen.contains("Band 1, From: 2q_") and screen.contains("Type cedis from 0")
+  expect cursor_after("2q{down}\x7f\r") == "2.00"
+}
+
+test "moving away accepts what was typed" {
+  expect cursor_after("2{down}") == "50.01" and cursor_after("2{down}{up}") == "2.00"
+  expect cursor_after("2\t{back_tab}") == "2.00"
+}
+
+test "the cursor follows a band that moves to another row" {
+  expect has_row(screen_of(sample(), "{down}{down}0.5\r"), "1 0.50 500.00")
+  expect cursor_after("{down}{down}0.5\r") == "0.50"
+  expect cursor_after("{down}{down}0.5{right}") == "500.00"
+}
