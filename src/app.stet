@@ -1,7 +1,8 @@
 // The state of the editor, and what the user can do to it. It knows nothing about keys or files.
-import ./cells { BandField, Cell, LimitField, PaymentField }
-import ./pricing { Pricing }
+import ./cells { BandField, Cell, LimitField, PaymentField, Refusal }
+import ./pricing { Pricing, Typical }
 import ./review { Review }
+import ./rows
 
 // Each pane remembers its own place. A row is 0 if its pane has none.
 pub data Cursor {
@@ -27,6 +28,9 @@ pub type App {
   pub cursor: Cursor = Cursor {},
   pub draft: Draft? = none,
   pub notice: Notice? = none,
+  // The tables that undo and redo go to, with the nearest last.
+  earlier: List<Frozen<Pricing>> = [],
+  undone: List<Frozen<Pricing>> = [],
 }
 
 pub fn App.new(take pricing: Pricing) -> App {
@@ -40,26 +44,80 @@ fn reviewed(take pricing: Pricing) -> Frozen<Review> {
   Frozen.of(Review(pricing))
 }
 
-// The cursor stays with its band, even if that moves to another row.
-fn App.change_to(edit self, take pricing: Pricing) {
-  if pricing == @review.pricing { return }
-  selected = pricing.bands.get(@cursor.band)
-  @review = reviewed(pricing)
+pub fn App.refuse(edit self, message: Str) { @notice = :refused(message) }
+
+// Every edit goes through here. If it's refused, this says why, changes nothing and returns false.
+fn App.change(edit self, make_change: fn(edit Pricing, edit Cursor) fails Refusal) -> Bool {
+  var pricing = copy @review.pricing, cursor = @cursor
+  make_change(edit pricing, edit cursor) catch refusal {
+    @refuse(refusal.message)
+    return false
+  }
+
+  if pricing == @review.pricing { return true }
+  @earlier.push(Frozen.of(@review.pricing))
+  @undone.clear()
+
+  // The cursor stays with its band, even if that moves to another row.
+  selected = pricing.bands.get(cursor.band)
+  @cursor = cursor
+  @switch_to(pricing)
   if selected is some(band) {
     @cursor.band = @review.pricing.bands.find(band) else panic("sorting keeps every band")
   }
+
+  true
+}
+
+fn App.switch_to(edit self, take pricing: Pricing) {
+  @cursor.band = min(@cursor.band, max(pricing.bands.size - 1, 0))
+  @cursor.payment = min(@cursor.payment, max(pricing.payments.size - 1, 0))
+  @review = reviewed(pricing)
 }
 
 // Returns false if the draft is refused, and leaves it to be corrected.
 pub fn App.accept_draft(edit self) -> Bool {
   draft = @draft else return true
-  var pricing = copy @review.pricing
-  draft.cell.set(edit pricing, draft.text) catch refusal {
-    @notice = :refused(refusal.message)
-    return false
-  }
+  is_accepted = @change((edit pricing, edit _) => draft.cell.set(edit pricing, draft.text))
+  if is_accepted { @draft = none }
+  is_accepted
+}
 
-  @draft = none
-  @change_to(pricing)
-  true
+pub fn App.add_band(edit self) {
+  _ = @change((edit pricing, edit cursor) => cursor.band = rows.add_band(edit pricing, cursor.band))
+}
+
+pub fn App.delete_band(edit self) {
+  if @review.pricing.bands.is_empty() { return }
+  _ = @change((edit pricing, edit cursor) => _ = pricing.bands.remove(cursor.band))
+}
+
+pub fn App.join_neighbors(edit self) {
+  if @review.pricing.bands.is_empty() { return }
+  _ = @change((edit pricing, edit cursor) => rows.join_neighbors(edit pricing.bands, cursor.band))
+}
+
+pub fn App.add_payment(edit self) {
+  _ = @change((edit pricing, edit cursor) => {
+    cursor.payment = min(cursor.payment + 1, pricing.payments.size)
+    cursor.payment_field = :amount
+    pricing.payments.insert(cursor.payment, Typical { amount: pricing.limits.smallest, count: 0 })
+  })
+}
+
+pub fn App.delete_payment(edit self) {
+  if @review.pricing.payments.is_empty() { return }
+  _ = @change((edit pricing, edit cursor) => _ = pricing.payments.remove(cursor.payment))
+}
+
+pub fn App.undo(edit self) {
+  pricing = @earlier.pop() else return @refuse("There's nothing to undo.")
+  @undone.push(Frozen.of(@review.pricing))
+  @switch_to(pricing.into_owned())
+}
+
+pub fn App.redo(edit self) {
+  pricing = @undone.pop() else return @refuse("There's nothing to redo.")
+  @earlier.push(Frozen.of(@review.pricing))
+  @switch_to(pricing.into_owned())
 }

@@ -36,6 +36,8 @@ pub fn show(edit app: App) {
 
   footer(app)
   if focused_cell(app) is some(cell) { start_draft_on_key(edit app, cell) }
+  if ui.is_pressed(:char('u')) { app.undo() }
+  if ui.is_pressed(:char('U')) { app.redo() }
   if ui.is_pressed(:char('q')) { ui.quit() }
 }
 
@@ -83,10 +85,21 @@ fn footer(app: App) {
       ])
       key_line([("Enter", "accept"), ("Esc", "cancel")])
     } else {
-      key_line([("←↑↓→", "move"), ("Tab", "next pane"), ("0-9 or Enter", "edit")])
-      key_line([("q", "quit")])
+      key_line(pane_keys())
+      key_line([("u/U", "undo/redo"), ("q", "quit")])
     }
   })
+}
+
+fn pane_keys() -> List<(Str, Str)> {
+  var keys: List<(Str, Str)> = [("Arrows", "move"), ("Tab", "pane")]
+  if not ui.has_focus("findings") { keys.push(("0-9/Enter", "edit")) }
+  if ui.has_focus("bands") or ui.has_focus("payments") {
+    keys.extend([("a", "add"), ("d", "delete")])
+  }
+
+  if ui.has_focus("bands") { keys.push(("j", "join neighbors")) }
+  keys
 }
 
 fn key_line(keys: [(Str, Str)]) {
@@ -203,6 +216,9 @@ fn bands_pane(edit app: App) {
     })
 
     app.cursor.band_field = after_arrows(BandField.all, app.cursor.band_field)
+    if ui.is_pressed(:char('a')) { app.add_band() }
+    if ui.is_pressed(:char('d')) { app.delete_band() }
+    if ui.is_pressed(:char('j')) { app.join_neighbors() }
   })
 }
 
@@ -227,6 +243,8 @@ fn payments_pane(edit app: App) {
   ui.panel("Typical payments", width: :fit, padding: (1, 0), () => {
     app.cursor.payment = draw_table("payments", titles, rows, app.cursor.payment)
     app.cursor.payment_field = after_arrows(PaymentField.all, app.cursor.payment_field)
+    if ui.is_pressed(:char('a')) { app.add_payment() }
+    if ui.is_pressed(:char('d')) { app.delete_payment() }
   })
 }
 

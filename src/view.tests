@@ -88,3 +88,63 @@ test "the cursor follows a band that moves to another row" {
   expect cursor_after("{down}{down}0.5\r") == "0.50"
   expect cursor_after("{down}{down}0.5{right}") == "500.00"
 }
+
+test "a adds a row to the pane that has the focus, and d deletes one" {
+  expect cursor_after("a") == "25.01" and cursor_after("d") == "50.01"
+  expect has_row(screen_of(sample(), "\ta75{right}10\r"), "75.00 10 0.75")
+  expect cursor_after("\td") == "55.00"
+}
+
+test "j makes the next band follow an edge that has moved" {
+  expect screen_of(sample(), "{right}100\r").contains("Overlap: 2 bands cover 50.01 to 100.00.")
+  screen = screen_of(sample(), "{right}100\rj")
+  expect has_row(screen, "2 100.01 250.00") and not screen.contains("Overlap")
+}
+
+test "every row can be deleted, and a table built from nothing" {
+  emptied = "{"d".repeat(7)}j5\r\t{"d".repeat(7)}5\r"
+  expect screen_of(sample(), emptied).contains("No band covers 1.00 to 10,000.00.")
+  expect screen_of(sample(), "{emptied}a{right}9\r{back_tab}a{right}{right}2\r")
+    .contains("Net GHS 18.00")
+}
+
+test "u undoes a change, and U redoes it until there's another" {
+  expect screen_of(sample(), "2\rduu") == screen_of(sample(), "")
+  expect screen_of(sample(), "2\rduuUU") == screen_of(sample(), "2\rd")
+  expect screen_of(sample(), "2\ru3\rU").contains("nothing to redo")
+  expect screen_of(sample(), "\r\ru").contains("nothing to undo")
+}
+
+test "whatever is typed, the findings are of the table shown, and undo leads back" (
+  choices: [u8; 30],
+) {
+  keys: List<Text> = [
+    up,
+    down,
+    left,
+    right,
+    "\t",
+    back_tab,
+    "a",
+    "d",
+    "j",
+    "u",
+    "U",
+    "0\r",
+    "7\r",
+    "60\r",
+    "\x7f\r",
+    "\x1b",
+  ]
+  var start = sample(), session = ui.Session.new((80, 24), theme)
+  start.limits.check_up_to = 120
+  var app = App(start)
+  for choice in choices {
+    session.send_keys(keys[choice % keys.size])
+    _ = render(edit session, edit app)
+  }
+
+  expect findings.list(app.review) == findings.list(Review(app.review.pricing))
+  for _ in choices { app.undo() }
+  expect app.review.pricing == start
+}
