@@ -1,5 +1,6 @@
 // The state of the editor, and what the user can do to it. It knows nothing about keys or files.
 import ./cells { BandField, Cell, LimitField, PaymentField, Refusal }
+import ./money { Cedis }
 import ./pricing { Pricing, Typical }
 import ./review { Review }
 import ./rows
@@ -28,6 +29,8 @@ pub type App {
   pub cursor: Cursor = Cursor {},
   pub draft: Draft? = none,
   pub notice: Notice? = none,
+  // The selected row in the list of splits, while that's open.
+  pub split_row: Size? = none,
   // The tables that undo and redo go to, with the nearest last.
   earlier: List<Frozen<Pricing>> = [],
   undone: List<Frozen<Pricing>> = [],
@@ -108,6 +111,12 @@ pub fn App.add_payment(edit self) {
 pub fn App.delete_payment(edit self) {
   if @review.pricing.payments.is_empty() { return }
   _ = @change((edit pricing, edit cursor) => _ = pricing.payments.remove(cursor.payment))
+}
+
+// Opens the list of splits at the first that's in the selected band or above it.
+pub fn App.open_splits(edit self) {
+  from = @review.pricing.bands.get(@cursor.band)?.from else 0
+  @split_row = @review.splits.find_where(split => Cedis(split.cedis) >= from) else 0
 }
 
 pub fn App.undo(edit self) {

@@ -7,6 +7,7 @@ import ./findings
 import ./money { show_total }
 import ./revenue
 import ./review { Review }
+import ./splits { Split }
 
 const plain = Style {}
 const muted = Style { dim: true }
@@ -38,7 +39,9 @@ pub fn show(edit app: App) {
   if focused_cell(app) is some(cell) { start_draft_on_key(edit app, cell) }
   if ui.is_pressed(:char('u')) { app.undo() }
   if ui.is_pressed(:char('U')) { app.redo() }
+  if ui.is_pressed(:char('s')) { app.open_splits() }
   if ui.is_pressed(:char('q')) { ui.quit() }
+  if app.split_row is some(row) { splits_dialog(edit app, row) }
 }
 
 fn start_draft_on_key(edit app: App, cell: Cell) {
@@ -86,7 +89,7 @@ fn footer(app: App) {
       key_line([("Enter", "accept"), ("Esc", "cancel")])
     } else {
       key_line(pane_keys())
-      key_line([("u/U", "undo/redo"), ("q", "quit")])
+      key_line([("u/U", "undo/redo"), ("s", "splits"), ("q", "quit")])
     }
   })
 }
@@ -273,4 +276,44 @@ fn findings_pane(review: Review) {
       ])
     })
   })
+}
+
+const split_columns = [
+  ui.TableColumn { title: "Amount", width: :fixed(6), align: :right },
+  ui.TableColumn { title: "Fee", width: :fit, align: :right },
+  ui.TableColumn { title: " Cheapest pieces" },
+  ui.TableColumn { title: "Saves", width: :fit, align: :right },
+  ui.TableColumn { title: " In 2 or 3 payments" },
+  ui.TableColumn { title: "Saves", width: :fit, align: :right },
+]
+
+fn splits_dialog(edit app: App, selected: Size) {
+  found = app.review.splits
+  ui.dialog("splits", "Cheaper in pieces", width: :fill, height: :fill, () => {
+    ui.text(findings.scope(app.review), style: muted)
+    app.split_row = ui.table_list("splits", split_columns, found.size, selected, (row, column) => {
+      text = split_text(found[row], column)
+      ui.text(
+        text,
+        style: Style { color: if row == selected { :cyan } else { :usual } },
+        align: split_columns[column].align,
+      )
+    })
+
+    key_line([("↑↓ PgUp PgDn Home End", "move"), ("Esc", "back")])
+    if ui.is_pressed(:escape) or ui.is_pressed(:char('s')) or ui.is_pressed(:char('q')) {
+      app.split_row = none
+    }
+  })
+}
+
+fn split_text(split: Split, column: Size) -> Text {
+  match column {
+    0 => split.cedis.with_commas()
+    1 => money.show(split.fee)
+    2 => " {findings.pieces(split.cheapest)}"
+    3 => money.show(split.saving(split.cheapest))
+    4 => if split.short is some(way) { " {findings.pieces(way)}" } else { "" }
+    else => if split.short is some(way) { money.show(split.saving(way)) } else { "" }
+  }
 }

@@ -148,3 +148,13 @@ test "whatever is typed, the findings are of the table shown, and undo leads bac
   for _ in choices { app.undo() }
   expect app.review.pricing == start
 }
+
+test "s lists the splits, and Esc goes back to the same cell" {
+  expect has_row(screen_of(sample(), "s"), "501 6.01 500 + 1 3.01")
+  expect has_row(screen_of(sample(), "s\x1b[F"), "1,000 11.00 2×500 6.00 2×500 6.00")
+  expect cursor_after("\t{down}s{down}d5\x1b") == "55.00"
+}
+
+test "the list of splits may be empty" {
+  expect screen_of(sample(), "{down.repeat(3)}ds{down}").contains("cheaper in pieces: 0.")
+}
