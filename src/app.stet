@@ -29,6 +29,8 @@ pub type App {
   pub cursor: Cursor = Cursor {},
   pub draft: Draft? = none,
   pub notice: Notice? = none,
+  // Why the table isn't saved, until it is.
+  pub save_failure: Text? = none,
   // The selected row in the list of splits, while that's open.
   pub split_row: Size? = none,
   // The tables that undo and redo go to, with the nearest last.

@@ -1,4 +1,5 @@
 // A range of amounts, with what the customer pays and what the agent gets for a payment in it.
+import json { Json }
 import ./money { Amount, Cedis, Percent }
 
 // Both ends of the range are in the band.
@@ -11,6 +12,8 @@ pub data Band {
   agent_flat: Amount = 0,
   agent_rate: Percent = 0,
 } where from <= to, "a band can't end before it starts"
+
+pub Band is Json
 
 // A flat charge and a share of an amount, added together.
 pub type Charge = Cedis where 0 <= it <= 2_000_000

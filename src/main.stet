@@ -1,29 +1,59 @@
-// feebands
+// feebands FOLDER
 //
-// Shows a screen on the terminal until the user quits.
+// Edits a mobile wallet's fee table on the terminal, and saves it in FOLDER as it changes.
 import cli
 import io
+import json
 import screen_io { ScreenIo }
 import terminal
 import extra/term_ui as ui
 import ./app { App }
-import ./pricing
+import ./pricing { Pricing }
+import ./table_file { TableFile }
 import ./view
 
-// Edits a table of fee bands.
-data Options is cli.Cli {}
+// Edits the fee table in FOLDER, starting from a sample if there's none.
+data Options { folder: cli.File }
+
+Options is cli.Cli { folder as "FOLDER" }
 
 // How long the program has to finish after a signal such as SIGTERM.
 const time_to_stop = 5s
 
+const save_interval = 250ms
+
+// `saved` is the table that the file holds.
+type State { app: App, file: TableFile, saved: Pricing? }
+
+fn open(folder: Path) -> State {
+  var file = TableFile.new()
+  loaded = file.load(folder) else return State { app: App(pricing.sample()), file, saved: none }
+  app = App(loaded)
+  State { saved: app.review.pricing, app, file }
+}
+
+fn State.is_saved(self) -> Bool { @saved == @app.review.pricing }
+
+fn State.save(edit self, folder: Path) {
+  // After a failure the file may hold either table, so even an undo has to be saved.
+  @saved = none
+  @file.save(folder, @app.review.pricing) catch e {
+    @app.save_failure = "{e}"
+    return
+  }
+
+  @saved = @app.review.pricing
+  @app.save_failure = none
+}
+
 // Takes over the terminal, runs the view until it ends, and then puts the terminal back.
-fn run_on_screen(edit app: App) -> ui.Ending {
+fn run_on_screen(folder: Path, edit state: State) -> ui.Ending {
+  options = ui.Options { theme: view.theme, uses_mouse: false }
   (ending, received) = terminal.full_screen(time_to_stop, screen => with ScreenIo = screen.io() {
-    ui.run(
-      edit app,
-      ui.Options { theme: view.theme, uses_mouse: false },
-      (edit draft, edit provider) => with ui.View = edit provider { view.show(edit draft) },
-    )
+    ui.run(edit state, options, (edit draft, edit provider) => with ui.View = edit provider {
+      view.show(edit draft.app)
+      if not draft.is_saved() and ui.every("save", save_interval) { draft.save(folder) }
+    })
   })
 
   // If a signal stopped the program, it exits by that signal once main has returned.
@@ -32,15 +62,27 @@ fn run_on_screen(edit app: App) -> ui.Ending {
 }
 
 fn main() -> u8 {
-  _ = cli.read<Options>("feebands") catch e { return cli.report(e) }
-  var app = App(pricing.sample())
-  ending = run_on_screen(edit app) catch e {
+  options = cli.read<Options>("feebands") catch e { return cli.report(e) }
+  folder = options.folder.path()
+  var state = open(folder) catch e { return io.report(1, "feebands: can't open table.json: {e}") }
+  opened = state.app.review
+  ending = run_on_screen(folder, edit state) catch e {
+    if state.app.review.pricing != opened.pricing { _ = save_or_print(folder, edit state) }
     return io.report(1, "feebands: can't use the terminal: {e}")
   }
 
-  // Save the user's work however it ended, but act on what they chose only after a quit.
+  if not save_or_print(folder, edit state) { return 1 }
   match ending {
     :quit => 0
     :interrupted => 130  // as a shell reports Ctrl-C
   }
+}
+
+// Returns false if the table couldn't be saved. It's printed then, so that the work isn't lost.
+fn save_or_print(folder: Path, edit state: State) -> Bool {
+  if not state.is_saved() { state.save(folder) }
+  reason = state.app.save_failure else return true
+  Console.print(json.pretty(json.encode(state.app.review.pricing)))
+  io.print_error("feebands: can't save the table, so it's printed above: {reason}")
+  false
 }

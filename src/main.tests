@@ -1,14 +1,20 @@
 // These tests run the real main on a fake terminal. Time is simulated, so waiting takes no time.
 import sockets { FakeSignals }
-import system { FakeEnv, FakeLog, FakeStdin, FakeStdout }
+import system { FakeDisk, FakeEnv, FakeLog, FakeStdin, FakeStdout }
+import tasks
 import unix { FakeTerminal }
+import ./money
 
-with Env = FakeEnv.new(),
+with Env = FakeEnv { vars: Map(), arguments: ["fees"] },
+  Fs, Disk, FileInfo, FileControl = FakeDisk.new(),
   Log = FakeLog.new(),
   Signals = FakeSignals.new(),
   Stdin = FakeStdin { input: [], stays_open: true },
   Stdout, Console = FakeStdout.new(),
   Terminal = FakeTerminal.new()
+
+// Returns where the first band starts in the saved table.
+fn saved_start() -> money.Cedis? { (try TableFile.new().load("fees")).bands[0].from }
 
 test "q quits, and the terminal is put back" {
   // If the q were lost, the program would rightly keep running.
@@ -24,14 +30,46 @@ test "Ctrl-C isn't a success" {
   expect main() == 130
 }
 
-test "the terminal is put back after SIGTERM" {
+test "after SIGTERM the terminal is put back, and the last edit is saved" {
   run_as_written()  // If the signal were lost, the program would rightly keep running.
+  Stdin.after(900ms, "2\r")
   Signals.after(1s, :term)
   _ = main()
-  expect Terminal.mode is :normal and Signals.exit_signal == :term
+  expect Terminal.mode is :normal and Signals.exit_signal == :term and saved_start() == 2
 }
 
 test "it says so if there's no terminal" {
   Terminal.attached = false
   expect main() == 1 and Log.lines.any(line => line.contains("can't use the terminal"))
+}
+
+test "an edit is saved while the editor runs, and is there next time" {
+  run_as_written()
+  Stdin.after(1s, "2\r")
+  Stdin.after(5s, "q")
+  _ = tasks.all(
+    () => main(),
+    () => {
+      _ = tasks.sleep(2s)
+      expect saved_start() == 2
+    },
+  )
+
+  Stdin.after(1s, "q")
+  expect main() == 0 and saved_start() == 2
+}
+
+test "a table that can't be saved is printed at the end" {
+  run_as_written()
+  Fs.free_bytes = 0
+  Stdin.after(1s, "2\r")
+  Stdin.after(3s, "q")
+  expect main() == 1
+  expect Stdout.out.contains("Not saved") and Stdout.out.contains(`"from": 2.00`)
+}
+
+test "a file that isn't a table is left alone" {
+  run_as_written()
+  Fs.files["fees/table.json"] = copy "shopping list".bytes
+  expect main() == 1 and Fs.files["fees/table.json"] == "shopping list"
 }

@@ -1,4 +1,5 @@
 // The fee table as staff edit it. It may have gaps and overlaps until it's ready to publish.
+import json { Json }
 import ./band { Band, Charge }
 import ./money { Amount, Cedis }
 
@@ -21,6 +22,8 @@ pub data Limits {
 pub data Typical { amount: Amount, count: Count }
 
 pub data Pricing { limits: Limits, bands: List<Band>, payments: List<Typical> }
+
+pub Pricing is Json { is_saved = true }
 
 pub fn Limits.permits(self, amount: Cedis) -> Bool { @smallest <= amount <= @largest }
 

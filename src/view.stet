@@ -75,6 +75,7 @@ fn type_in_draft(edit app: App, event: tui.Event) -> Bool {
 
 fn footer(app: App) {
   ui.column(padding: (1, 0), () => {
+    if app.save_failure is some(reason) { ui.text("Not saved: {reason}", style: bad) }
     match app.notice {
       some(:done(message)) => ui.text(message, style: Style { color: :green })
       some(:refused(message)) => ui.text(message, style: bad)

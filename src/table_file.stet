@@ -1,0 +1,39 @@
+// Keeps the table in table.json, in the user's folder.
+import io
+import json
+import ./pricing { Pricing }
+
+pub type TableFile {
+  // What this run may have left in the file: what it last read or saved, and then each save that
+  // failed, since one can fail after it has taken effect.
+  known: List<List<u8>> = [],
+}
+
+pub type ChangedElsewhere {}
+
+pub ChangedElsewhere is Shown {
+  fn text(self) -> LogLine { "something else has changed table.json since it was opened" }
+}
+
+pub fn TableFile.new() -> TableFile { TableFile {} }
+
+// Returns none if there's no table yet.
+pub fn TableFile.load(edit self, folder: Path) -> Pricing? {
+  contents = io.read("{folder}/table.json") catch io.Error { reason: :missing, .. } { return none }
+  pricing = json.decode_saved<Pricing>(contents)
+  @known = [contents]
+  pricing
+}
+
+// Fails, and leaves the file alone, if it holds somebody else's work.
+pub fn TableFile.save(edit self, folder: Path, pricing: Pricing) {
+  contents = "{json.pretty(json.encode(pricing))}\n".into_bytes()
+  @known.push_unique(contents)
+  io.make_folders(folder)
+  io.update("{folder}/table.json", current => {
+    if current is some(bytes) and not @known.any(ours => ours == bytes) { fail ChangedElsewhere {} }
+    contents
+  })
+
+  @known = [contents]
+}

@@ -1,0 +1,66 @@
+import system { FakeDisk }
+import tasks
+import ./pricing { sample }
+
+with Fs, Disk, FileInfo, FileControl = FakeDisk.new()
+
+fn counting(count: pricing.Count) -> Pricing {
+  var changed = sample()
+  changed.payments[0].count = count
+  changed
+}
+
+fn saved() -> Pricing? { TableFile.new().load("fees") }
+
+test "any table reads back as it was saved" (pricing: Pricing) {
+  run_as_written()
+  TableFile.new().save("fees", pricing)
+  expect saved() == pricing
+}
+
+test "a file with a value that the editor would refuse isn't loaded" {
+  (good, bad) = each(
+    (`"to":50.00`, `"to":0.50`),
+    (`"flat":0.50`, `"flat":0.505`),
+    (`"flat":0.50`, `"flatt":0.50`),
+    (`"smallest":1.00`, `"smallest":0`),
+    (`"check_up_to":2000`, `"check_up_to":10001`),
+  )
+  Fs.files["fees/table.json"] = json.encode(sample()).replace(good, bad).into_bytes()
+  expect saved() fails json.Error { .. }
+}
+
+// Returns whether the save was accepted.
+fn try_saving(take file: TableFile, count: pricing.Count) -> Bool {
+  file.save("fees", counting(count)) catch ChangedElsewhere {} { return false }
+  true
+}
+
+test "of two editors that save at once, one is refused and the other's work is kept" {
+  var file = TableFile.new()
+  file.save("fees", sample())
+  (first, second) = tasks.all(() => try_saving(file, 1), () => try_saving(file, 2))
+  expect first != second and saved() == counting(if first { 1 } else { 2 })
+}
+
+test "a save that fails at any step leaves a whole table, and the next one works" {
+  var file = TableFile.new()
+  Fs.failing_changes = [each(0..20)]
+  for count in 1..=2 {
+    file.save("fees", counting(count)) catch io.Error(_) {}
+  }
+
+  expect saved() == counting(1) or saved() == counting(2)
+  Fs.failing_changes = []
+  file.save("fees", counting(3))
+  expect saved() == counting(3)
+}
+
+test "a power cut leaves the old table or the new one" {
+  var file = TableFile.new()
+  file.save("fees", counting(1))
+  Disk.power_loss_after = each(0..20)
+  file.save("fees", counting(2)) catch io.Error(_) {}
+  Disk.restart(each(0..10))
+  expect saved() == counting(1) or saved() == counting(2)
+}
