@@ -1,6 +1,7 @@
 // feebands FOLDER
 //
 // Edits a mobile wallet's fee table on the terminal, and saves it in FOLDER as it changes.
+// Exports go there too.
 import cli
 import io
 import json
@@ -8,6 +9,7 @@ import screen_io { ScreenIo }
 import terminal
 import extra/term_ui as ui
 import ./app { App }
+import ./exports
 import ./pricing { Pricing }
 import ./table_file { TableFile }
 import ./view
@@ -46,13 +48,24 @@ fn State.save(edit self, folder: Path) {
   @app.save_failure = none
 }
 
+// These handlers are here so that the view needs no files.
+fn handle_files(folder: Path, edit state: State) {
+  edit app = state.app
+  if ui.is_pressed(:char('t')) {
+    app.notice = exports.write_tariff(folder, app.review.pricing)
+  }
+
+  if ui.is_pressed(:char('r')) { app.notice = exports.write_review(folder, app.review) }
+  if not state.is_saved() and ui.every("save", save_interval) { state.save(folder) }
+}
+
 // Takes over the terminal, runs the view until it ends, and then puts the terminal back.
 fn run_on_screen(folder: Path, edit state: State) -> ui.Ending {
   options = ui.Options { theme: view.theme, uses_mouse: false }
   (ending, received) = terminal.full_screen(time_to_stop, screen => with ScreenIo = screen.io() {
     ui.run(edit state, options, (edit draft, edit provider) => with ui.View = edit provider {
       view.show(edit draft.app)
-      if not draft.is_saved() and ui.every("save", save_interval) { draft.save(folder) }
+      handle_files(folder, edit draft)
     })
   })
 

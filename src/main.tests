@@ -3,7 +3,10 @@ import sockets { FakeSignals }
 import system { FakeDisk, FakeEnv, FakeLog, FakeStdin, FakeStdout }
 import tasks
 import unix { FakeTerminal }
+import ./findings
 import ./money
+import ./review { Review }
+import ./tariff
 
 with Env = FakeEnv { vars: Map(), arguments: ["fees"] },
   Fs, Disk, FileInfo, FileControl = FakeDisk.new(),
@@ -72,4 +75,32 @@ test "a file that isn't a table is left alone" {
   run_as_written()
   Fs.files["fees/table.json"] = copy "shopping list".bytes
   expect main() == 1 and Fs.files["fees/table.json"] == "shopping list"
+}
+
+test "t and r export the table as it has been edited" {
+  run_as_written()
+  Stdin.after(1s, "\x1b[C\x1b[C.1\rtrq")
+  var edited = pricing.sample()
+  edited.bands[0].flat = 0.1
+  expect main() == 0
+  expect io.read_text("fees/tariff.txt") == tariff.text(edited)
+  expect io.read_text("fees/review.txt") == findings.report(Review(edited))
+}
+
+test "a gap stops the tariff and leaves the last one, but the review list names it" {
+  run_as_written()
+  Stdin.after(1s, "t2\rt")
+  Stdin.after(2s, "rq")
+  expect main() == 0
+  expect Stdout.out.contains("The tariff wasn't exported. No band covers 1.00 to 1.99.")
+  expect io.read_text("fees/tariff.txt") == tariff.text(pricing.sample())
+  expect io.read_text("fees/review.txt").contains("No band covers 1.00 to 1.99.")
+}
+
+test "an export that fails says so" {
+  run_as_written()
+  Fs.denied = ["fees/tariff.txt"]
+  Stdin.after(1s, "t")
+  Stdin.after(2s, "q")
+  expect main() == 0 and Stdout.out.contains("Can't export") and not Stdout.out.contains("Exported")
 }

@@ -90,7 +90,13 @@ fn footer(app: App) {
       key_line([("Enter", "accept"), ("Esc", "cancel")])
     } else {
       key_line(pane_keys())
-      key_line([("u/U", "undo/redo"), ("s", "splits"), ("q", "quit")])
+      key_line([
+        ("u/U", "undo/redo"),
+        ("s", "splits"),
+        ("t", "export tariff"),
+        ("r", "export review list"),
+        ("q", "quit"),
+      ])
     }
   })
 }

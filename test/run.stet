@@ -43,10 +43,26 @@ fn edit_table(folder: Path, steps: [(Str, Str)]) {
   if not exec.wait_for_end(child) is :exited(0) { panic("it didn't end cleanly") }
 }
 
+fn expect_in(path: Path, wanted: Str) {
+  text = io.read_text(path)
+  if not text.contains(wanted) { panic("{wanted} isn't in {text}") }
+}
+
 fn main() {
   io.with_temp_folder(temp => {
     folder: Path = "{temp}/fees"
     edit_table(folder, [("\x1b[C\x1b[C1\r", "Net GHS 87,750.00 (+20,000.00)")])
-    edit_table(folder, [("", "Net GHS 87,750.00   Fees")])
+    edit_table(folder, [("", "Net GHS 87,750.00   Fees"), ("t", "Exported")])
+    expect_in("{folder}/tariff.txt", "50.00  1.00")
+
+    // The largest limits, with a free first band that makes nearly every amount cheaper in pieces.
+    edit_table(folder, [
+      ("\x1b[C\x1b[C0\r", "(-40,000.00)"),
+      ("\x1b[Z\x1b[C1000000\r\x1b[C10000\r", "Check splits up to 10,000"),
+      ("r", "Exported"),
+      ("s\x1b[F", "200×50"),
+      ("s", "Typical payments"),
+    ])
+    expect_in("{folder}/review.txt", "up to 10,000 that are cheaper in pieces: 9,950.")
   })
 }
