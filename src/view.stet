@@ -29,10 +29,12 @@ pub fn show(edit app: App) {
   ui.autofocus("bands")
   revenue_line(app)
   limits_line(edit app)
-  bands_pane(edit app)
-  ui.row(height: :fill, () => {
-    payments_pane(edit app)
-    findings_pane(app.review)
+  ui.with_size((_, height) => {
+    bands_pane(edit app, max_height: height * 3 / 5)
+    ui.row(height: :fill, () => {
+      payments_pane(edit app)
+      findings_pane(app.review)
+    })
   })
 
   footer(app)
@@ -216,11 +218,13 @@ fn draw_table(name: Str, titles: [Str], rows: [List<Run>], selected: Size, room:
   })
 }
 
-fn bands_pane(edit app: App) {
+fn bands_pane(edit app: App, max_height: Size) {
   (count, focused) = (app.review.bands.size, focused_cell(app))
   rows = List.filled_by(count, row => band_row(app, row, focused))
-  titles = ["#"] + BandField.all.map(field => field.title) + ["Net", "Flags"]
-  ui.panel("Bands", height: :fixed(count.clamp(1, 8) + 3), () => {
+  titles = ["#"] + BandField.all.map(field => field.title) + ["Flags", "Net"]
+
+  // The border and the headings take three rows.
+  ui.panel("Bands", height: :fixed(min(count + 3, max_height)), () => {
     ui.with_size((room, _) => {
       app.cursor.band = draw_table("bands", titles, rows, app.cursor.band, room)
     })
@@ -243,7 +247,7 @@ fn band_row(app: App, row: Size, focused: Cell?) -> List<Run> {
 
   [Run { text: "{row + 1}", style: muted }]
     + BandField.all.map(field => cell_run(app, :band(row, field), focused))
-    + [net_run(verdict.revenue), flags]
+    + [flags, net_run(verdict.revenue)]
 }
 
 fn payments_pane(edit app: App) {

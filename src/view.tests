@@ -36,8 +36,8 @@ fn cursor_after(keys: Str) -> Text {
 test "the screen shows revenue, the bands, the payments and the findings" {
   screen = screen_of(sample(), "")
   expect screen.contains("Net GHS 67,750.00   Fees 134,250.00   Commissions 66,500.00")
-  expect has_row(screen, "2 50.01 250.00 0.00 1% none 0.60 0% 14,950.00 loss")
-  expect has_row(screen, "4 500.01 1,000.00 1.00 1% none 0.00 0.4% 23,200.00 easy")
+  expect has_row(screen, "2 50.01 250.00 0.00 1% none 0.60 0% loss 14,950.00")
+  expect has_row(screen, "4 500.01 1,000.00 1.00 1% none 0.00 0.4% easy 23,200.00")
   expect has_row(screen, "3,000.00 1,000 15.00")
   expect screen.contains("Loss: Band 2") and screen.contains("Easily avoided: Band 4")
 }
@@ -157,4 +157,13 @@ test "s lists the splits, and Esc goes back to the same cell" {
 
 test "the list of splits may be empty" {
   expect screen_of(sample(), "{down.repeat(3)}ds{down}").contains("cheaper in pieces: 0.")
+}
+
+test "a long table scrolls on a small screen, and fits on a tall one" {
+  var app = App(sample()), session = ui.Session.new((80, 24), theme)
+  session.send_keys("{down.repeat(4)}{"a".repeat(10)}")
+  screen = render(edit session, edit app).text()
+  expect has_row(screen, "15 9,991.01 10,000.00") and not has_row(screen, "1 1.00 50.00")
+  session.resize((80, 40))
+  expect has_row(render(edit session, edit app).text(), "1 1.00 50.00")
 }
