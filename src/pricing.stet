@@ -51,7 +51,14 @@ pub fn Pricing.band_for(self, amount: Cedis) -> Band? {
   @bands.first_where(band => band.has(amount))
 }
 
-pub fn Pricing.fee(self, amount: Amount) -> Charge? { (try @band_for(amount)).fee(amount) }
+pub fn Pricing.fee(self, amount: Amount) -> Charge? {
+  claim (result is not none) == (@limits.permits(amount) and @bands_with(amount) == 1)
+  claim if result is some(fee) {
+    any band in @bands { band.has(amount) and band.fee(amount) == fee }
+  }
+
+  (try @band_for(amount)).fee(amount)
+}
 
 // A made-up table to start from. It has some of each kind of problem with its prices.
 pub fn sample() -> Pricing {

@@ -20,6 +20,9 @@ pub fn Split.saving(self, way: Way) -> Cedis { @fee - way.cost }
 
 // The largest number of cedis that's checked.
 pub fn last_checked(pricing: Pricing) -> Int {
+  claim result <= pricing.limits.check_up_to and Cedis(result) <= pricing.limits.largest
+  claim result == pricing.limits.check_up_to or Cedis(result + 1) > pricing.limits.largest
+
   min(pricing.limits.check_up_to, pricing.limits.largest.units / 100)
 }
 
