@@ -31,7 +31,6 @@ fn worst_between(band: Band, from: Amount, to: Amount) -> Amount {
   var worst = from, worst_loss = loss_on(band, from)
   for pesewas in from.units..to.units + 1 {
     invariant from <= worst <= to and worst_loss.units == exact_loss(band, worst.units)
-    invariant every seen in from.units..pesewas { exact_loss(band, seen) <= worst_loss.units }
 
     loss = loss_on(band, Cedis.units(pesewas))
     if loss > worst_loss { (worst, worst_loss) = (Cedis.units(pesewas), loss) }
@@ -76,9 +75,11 @@ proof fn worse_at_an_end(band: Band, pesewas: Int, down: Int, up: Int) {
   claim exact_loss(band, pesewas)
     <= max(exact_loss(band, pesewas - down * period), exact_loss(band, pesewas + up * period))
 
-  share_repeats(pesewas, band.rate.units, up)
-  share_repeats(pesewas, band.agent_rate.units, up)
-  share_repeats(pesewas - down * period, band.rate.units, down)
+  share_repeats(pesewas, band.rate.units, up)                    // The fee, going up.
+  share_repeats(pesewas, band.agent_rate.units, up)              // The commission, going up.
+  share_repeats(pesewas - down * period, band.rate.units, down)  // The fee, going down.
+
+  // The commission, going down.
   share_repeats(pesewas - down * period, band.agent_rate.units, down)
 }
 

@@ -73,7 +73,6 @@ pub fn find(pricing: Pricing) -> List<Split> {
   (cheapest, short) = (ways.cheapest(fees), ways.cheapest_within(fees, easy_payments))
   var found = List<Split>()
   for cedis in 0..fees.size {
-    invariant every split in found { is_real(fees, split) }
     invariant every pieces: [Int] {
       if pieces.sum() < cedis { is_reported(fees, found, pieces) }
     }

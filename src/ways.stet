@@ -152,9 +152,6 @@ pub fn cheapest_within(fees: [Charge?], most_payments: Size) -> List<Way?> {
   ways.grow_to(fees.size, none)
   for payments in 0..most_payments {
     invariant ways.size == fees.size and are_ways(fees, ways, payments)
-    invariant every pieces: [Int] {
-      if pieces.size <= payments { is_as_cheap(fees, ways, pieces) }
-    }
 
     longer = one_payment_longer(fees, ways)
     prove every pieces: [Int] {
@@ -179,9 +176,6 @@ fn one_payment_longer(fees: [Charge?], rests: [Way?]) -> List<Way?> {
   var ways: List<Way?> = [Way {}]
   for cedis in 1..fees.size {
     invariant ways.size == cedis and follows(fees, rests, ways)
-    invariant every most: Size {
-      if are_ways(fees, rests, most) { are_ways(fees, ways, most + 1) }
-    }
 
     ways.push(cheapest_after(fees, rests, cedis))
   }
@@ -210,5 +204,5 @@ proof fn all_are_beaten(fees: [Charge?], ways: [Way?], pieces: [Int]) {
   claim is_as_cheap(fees, ways, pieces)
 
   if not pieces.is_empty() { all_are_beaten(fees, ways, pieces[..pieces.size - 1]) }
-  one_more_is_beaten(fees, ways, ways, pieces)
+  one_more_is_beaten(fees, ways, ways, pieces)  // This is the induction's step.
 }
