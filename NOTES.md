@@ -14,3 +14,18 @@
 5. A band is called loss-making exactly when the agent gets more than the fee on some permitted amount in it.
 6. Revenue and findings are always those of the table on the screen.
 7. My edits aren't lost without my being told, and a file that can't be read, or that someone else has changed, isn't overwritten.
+
+## Other rules
+- A band includes both its ends, and amounts go by pesewas, so 1 to 50 and 51 to 100 leave a gap.
+- A band may reach beyond the permitted amounts. That part has no losses or overlaps, and isn't in the tariff.
+- An amount in a gap or an overlap has no fee. It isn't checked for splits or used as a piece, and its typical payments are left out of revenue, with a warning.
+- Typical payments belong to amounts and not to bands. Revenue assumes that nobody splits one. The figure in brackets is the change in net revenue since the table was opened.
+- A fee is paid on top of the amount, so the pieces of a split add up to the whole amount.
+- A commission that equals the fee isn't a loss.
+- Sums go up to 1,000,000.00, counts to a billion and rates to 100%. Sums and rates have two decimals, and a value with more is refused, not rounded.
+- Bands are kept in order of their lowest amounts, and can't end before they start.
+- A new band fills the lowest gap, or else takes the upper half of the selected band. It starts with the selected band's charges.
+- An export replaces the last one, and a refused tariff leaves the last one in place. The review list can be exported despite gaps and overlaps, and names them.
+- The tariff shows no commissions or payment counts.
+- A failed save is shown and tried again. If the table still can't be saved at the end, as when another editor has changed the file, it's printed and the exit code is 1.
+- Undo goes back as far as the start of the run.
