@@ -5,7 +5,7 @@ import ./pricing { Pricing }
 
 pub type TableFile {
   // What this run may have left in the file: what it last read or saved, and then each save that
-  // failed, since one can fail after it has taken effect.
+  // failed while writing, since one can fail after it has taken effect.
   known: List<List<u8>> = [],
 }
 
@@ -28,10 +28,10 @@ pub fn TableFile.load(edit self, folder: Path) -> Pricing? {
 // Fails, and leaves the file alone, if it holds somebody else's work.
 pub fn TableFile.save(edit self, folder: Path, pricing: Pricing) {
   contents = "{json.pretty(json.encode(pricing))}\n".into_bytes()
-  @known.push_unique(contents)
   io.make_folders(folder)
   io.update("{folder}/table.json", current => {
     if current is some(bytes) and not @known.any(ours => ours == bytes) { fail ChangedElsewhere {} }
+    @known.push_unique(contents)
     contents
   })
 

@@ -64,3 +64,16 @@ test "a power cut leaves the old table or the new one" {
   Disk.restart(each(0..10))
   expect saved() == counting(1) or saved() == counting(2)
 }
+
+test "a save that was refused doesn't make another editor's table mine to overwrite" {
+  var mine = TableFile.new()
+  mine.save("fees", sample())
+  var theirs = copy mine
+  theirs.save("fees", counting(1))
+  expect mine.save("fees", counting(2)) fails ChangedElsewhere {}
+
+  // They make the change that I couldn't save, and I undo mine.
+  theirs.save("fees", counting(2))
+  expect mine.save("fees", sample()) fails ChangedElsewhere {}
+  expect saved() == counting(2)
+}
