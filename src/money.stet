@@ -36,11 +36,11 @@ pub fn show_total(pesewas: i128) -> Text {
 pub fn show_rate(rate: Percent) -> Text { "{rate.text().without_trailing_zeros()}%" }
 
 // Reads a number such as 1250.5, 1,250.50 or .5. A comma has to separate thousands, so that 1,5
-// isn't taken for 15.
+// isn't taken for 15, nor 0,500 for 500.
 fn read_number<D: Decimal>(typed: Str) -> D? {
   text = typed.trim()
   digits = text.replace(",", "")
-  if digits != text and (digits.with_commas() != text or text.starts_with("0")) { return none }
+  if digits != text and (digits.with_commas() != text or text[0] is not '1'..='9') { return none }
   D.read(digits)
 }
 

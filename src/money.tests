@@ -14,6 +14,7 @@ test "amounts are read as people type them" {
 test "a number that would have to be guessed at or rounded is refused" {
   expect read_amount(each("", ".", "1,5", "0,500", "1.005", "-1", "1.2.3", "1000000.01", "5%"))
     is none
+  expect read_amount(each("+0,500", "+0,050", ",")) is none
   expect read_rate(each("100.01", "0.125", "%")) is none
   expect read_whole(each("1.5", "99999999999999999999")) is none
 }
