@@ -18,7 +18,12 @@ pub Band is Json
 // A flat charge and a share of an amount, added together.
 pub type Charge = Cedis where 0 <= it <= 2_000_000
 
-pub fn Band.has(self, amount: Cedis) -> Bool { @from <= amount <= @to }
+pub fn Band.has(self, amount: Cedis) -> Bool {
+  // Many claims call this, so a slip here would change them along with the code.
+  claim result == not (amount < @from or amount > @to)
+
+  @from <= amount <= @to
+}
 
 // The cap limits the whole fee, including the flat charge.
 pub fn Band.fee(self, amount: Amount) -> Charge {
@@ -31,6 +36,8 @@ pub fn Band.fee(self, amount: Amount) -> Charge {
 }
 
 pub fn Band.commission(self, amount: Amount) -> Charge {
+  claim -5_000 < (result - @agent_flat).units * 10_000 - amount.units * @agent_rate.units <= 5_000
+
   @agent_flat + money.share(amount, @agent_rate)
 }
 
