@@ -14,6 +14,26 @@ pub spec fn is_covered_once(pricing: Pricing) -> Bool {
   }
 }
 
+// Every amount that the fault names is permitted, and is in as many bands as it says.
+spec fn is_real(pricing: Pricing, fault: Fault) -> Bool {
+  pricing.limits.smallest <= fault.from <= fault.to <= pricing.limits.largest
+    and fault.bands != 1
+    and every amount: Cedis {
+      if fault.from <= amount <= fault.to { pricing.bands_with(amount) == fault.bands }
+    }
+}
+
+// They name just the permitted amounts that aren't in one band, each once, from the lowest.
+pub spec fn are_all_faults(pricing: Pricing, found: [Fault]) -> Bool {
+  (every fault in found { is_real(pricing, fault) })
+    and (every at in 1..found.size { found[at - 1].to < found[at].from })
+    and every amount: Cedis {
+      if pricing.limits.permits(amount) and pricing.bands_with(amount) != 1 {
+        any fault in found { fault.from <= amount <= fault.to }
+      }
+    }
+}
+
 // Returns the last amount, up to `largest`, before a band starts or ends.
 fn end_of_run(bands: [Band], from: Cedis, largest: Cedis) -> Cedis {
   require from <= largest
@@ -34,6 +54,7 @@ fn end_of_run(bands: [Band], from: Cedis, largest: Cedis) -> Cedis {
 // Returns the gaps and overlaps, from the lowest.
 pub fn faults(pricing: Pricing) -> List<Fault> {
   claim result.is_empty() == is_covered_once(pricing)
+  claim are_all_faults(pricing, result)
 
   var found = List<Fault>(), from: Cedis = pricing.limits.smallest
   while from <= pricing.limits.largest {
