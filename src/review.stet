@@ -21,7 +21,7 @@ pub data BandReview {
   revenue: Revenue,
 }
 
-// Only `Review.new` makes one, and nothing can change it, so its parts are always of one table.
+// The screen and the review list are drawn from this, so its claims carry the proofs to them.
 pub type Review {
   pub readonly pricing: Pricing,
   pub readonly faults: List<Fault>,
@@ -30,8 +30,15 @@ pub type Review {
   pub readonly bands: List<BandReview>,
   pub readonly revenue: Revenue,
 }
+  claim coverage.are_all_faults(@pricing, @faults)
+  claim splits.are_all_splits(@pricing, @splits)
+  claim revenue.is_total(@revenue, @pricing, @pricing.payments)
+  claim @bands.size == @pricing.bands.size
+  claim every at, verdict in @bands { is_review_of(@pricing, @splits, @pricing.bands[at], verdict) }
 
 pub fn Review.new(take pricing: Pricing) -> Review {
+  claim result.pricing == old pricing
+
   found = splits.find(pricing)
   Review {
     faults: coverage.faults(pricing),
@@ -42,7 +49,60 @@ pub fn Review.new(take pricing: Pricing) -> Review {
   }
 }
 
+// There's a loss exactly when the agent gets more than the fee on some permitted amount in the
+// band, and no such amount loses more.
+spec fn is_worst_loss(limits: Limits, band: Band, loss: Amount?) -> Bool {
+  (if loss is some(worst) {
+    limits.permits(worst) and band.has(worst) and band.commission(worst) > band.fee(worst)
+  })
+    and every amount: Amount {
+      if limits.permits(amount)
+          and band.has(amount)
+          and band.commission(amount) > band.fee(amount) {
+        loss is some(worst)
+          and band.commission(worst) - band.fee(worst) >= band.commission(amount) - band.fee(amount)
+      }
+    }
+}
+
+// It's the short way of a split that's in the band, and it saves enough.
+spec fn is_dodge(found: [Split], band: Band, least_saving: Amount, dodge: Dodge) -> Bool {
+  found.has(dodge.split)
+    and is_in_band(band, dodge.split)
+    and dodge.split.short == dodge.way
+    and saved(dodge.split, dodge.way) >= least_saving.units
+}
+
+// If a short way saves enough on an amount in the band, there's a dodge that saves as much.
+spec fn misses_no_dodge(found: [Split], band: Band, least_saving: Amount, dodge: Dodge?) -> Bool {
+  every split in found {
+    if is_in_band(band, split)
+        and split.short is some(way)
+        and saved(split, way) >= least_saving.units {
+      dodge is some(best) and saved(best.split, best.way) >= saved(split, way)
+    }
+  }
+}
+
+spec fn is_in_band(band: Band, split: Split) -> Bool {
+  band.from.units <= split.cedis * 100 <= band.to.units
+}
+
+// In pesewas.
+spec fn saved(split: Split, way: Way) -> Int { split.fee.units - way.cost.units }
+
+spec fn is_review_of(pricing: Pricing, found: [Split], band: Band, verdict: BandReview) -> Bool {
+  least_saving = pricing.limits.easy_saving
+  is_worst_loss(pricing.limits, band, verdict.loss)
+    and (if verdict.dodge is some(dodge) { is_dodge(found, band, least_saving, dodge) })
+    and misses_no_dodge(found, band, least_saving, verdict.dodge)
+    and verdict.has_splits == found.any(split => is_in_band(band, split))
+    and revenue.is_total_of_band(verdict.revenue, pricing, band)
+}
+
 fn review_band(pricing: Pricing, found: [Split], band: Band) -> BandReview {
+  claim is_review_of(pricing, found, band, result)
+
   inside = found.filter(split => band.has(Cedis(split.cedis)))
   BandReview {
     loss: permitted_loss(pricing.limits, band),
@@ -53,15 +113,7 @@ fn review_band(pricing: Pricing, found: [Split], band: Band) -> BandReview {
 }
 
 fn permitted_loss(limits: Limits, band: Band) -> Amount? {
-  claim if result is some(worst) {
-    limits.permits(worst) and band.has(worst) and band.commission(worst) > band.fee(worst)
-  }
-
-  claim every amount: Amount {
-    if limits.permits(amount) and band.has(amount) and band.commission(amount) > band.fee(amount) {
-      result is not none
-    }
-  }
+  claim is_worst_loss(limits, band, result)
 
   losses.worst_loss(try limits.permitted_part(band))
 }

@@ -16,7 +16,11 @@ pub data Split {
   short: Way?,
 }
 
-pub fn Split.saving(self, way: Way) -> Cedis { @fee - way.cost }
+pub fn Split.saving(self, way: Way) -> Cedis {
+  claim way.cost + result == @fee
+
+  @fee - way.cost
+}
 
 // The largest number of cedis that's checked.
 pub fn last_checked(pricing: Pricing) -> Int {
@@ -64,10 +68,17 @@ spec fn is_reported(fees: [Charge?], splits: [Split], pieces: [Int]) -> Bool {
   }
 }
 
+// Each split is real, no saving is missed, and no amount is listed twice or out of order.
+pub spec fn are_all_splits(pricing: Pricing, found: [Split]) -> Bool {
+  fees = checked_fees(pricing)
+  (every split in found { is_real(fees, split) })
+    and (every pieces: [Int] { is_reported(fees, found, pieces) })
+    and every at in 1..found.size { found[at - 1].cedis < found[at].cedis }
+}
+
 // Returns a split for each checked amount that has one, from the lowest.
 pub fn find(pricing: Pricing) -> List<Split> {
-  claim every split in result { is_real(checked_fees(pricing), split) }
-  claim every pieces: [Int] { is_reported(checked_fees(pricing), result, pieces) }
+  claim are_all_splits(pricing, result)
 
   fees = checked_fees(pricing)
   (cheapest, short) = (ways.cheapest(fees), ways.cheapest_within(fees, easy_payments))
