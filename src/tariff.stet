@@ -2,7 +2,7 @@
 import unicode
 import ./band { Band }
 import ./coverage { Fault }
-import ./money { Cedis, show }
+import ./money { Amount, Cedis, show }
 import ./pricing { Pricing }
 
 // `first` is the lowest gap or overlap.
@@ -15,10 +15,48 @@ fn rows(pricing: Pricing) -> List<Band> {
       == if pricing.limits.permits(amount) { pricing.bands_with(amount) } else { 0 }
   }
 
+  // A row charges what the table does, on every amount that it holds.
+  claim every row in result {
+    every amount: Amount {
+      if row.has(amount) and pricing.fee(amount) is some(fee) { row.fee(amount) == fee }
+    }
+  }
+
+  claim every at in 1..result.size { result[at - 1].from <= result[at].from }
+
   pricing.bands.filter_map(band => pricing.limits.permitted_part(band)).sorted_by(row => row.from)
 }
 
+// A customer who follows these words works out `fee` for `amount`. Each wording is paired with its
+// arithmetic, so words that leave out a charge pass only where it makes no difference.
+spec fn reads_as(words: Str, band: Band, amount: Amount, fee: Cedis) -> Bool {
+  (share, share_words) =
+    (money.share(amount, band.rate), "{money.show_rate(band.rate)} of the amount")
+  (words == "Free" and fee == 0)
+    or words == show(fee)
+    or reads_as_formula(words, share_words, share, band.cap, fee)
+    or reads_as_formula(
+      words,
+      "{show(band.flat)} + {share_words}",
+      band.flat + share,
+      band.cap,
+      fee,
+    )
+}
+
+// The words are `formula`, which comes to `sum`, with or without the cap.
+spec fn reads_as_formula(words: Str, formula: [u8], sum: Cedis, cap: Amount?, fee: Cedis) -> Bool {
+  (words == formula and fee == sum)
+    or (cap is some(most)
+      and words == formula + ", at most {show(most)} in all"
+      and fee == min(sum, most))
+}
+
 fn fee_text(band: Band) -> Text {
+  claim every amount: Amount {
+    if band.has(amount) { reads_as(result, band, amount, band.fee(amount)) }
+  }
+
   // Where the fee is the same at both ends, it's the same throughout.
   if band.fee(band.from) == band.fee(band.to) {
     return if band.fee(band.to) == 0 { "Free" } else { show(band.fee(band.to)) }
@@ -29,13 +67,36 @@ fn fee_text(band: Band) -> Text {
   "{flat}{money.show_rate(band.rate)} of the amount{cap}"
 }
 
+// The line gives the row's ends, and words that lead to the table's fee for each amount in it.
+spec fn is_line_for(pricing: Pricing, row: Band, line: [Text]) -> Bool {
+  line is [from, to, words]
+    and from == show(row.from)
+    and to == show(row.to)
+    and every amount: Amount {
+      if row.has(amount) and pricing.fee(amount) is some(fee) { reads_as(words, row, amount, fee) }
+    }
+}
+
+// The cells of the tariff, with the headings first.
+fn lines(pricing: Pricing) -> List<List<Text>> {
+  claim result.size == rows(pricing).size + 1
+  claim every at, row in rows(pricing) { is_line_for(pricing, row, result[at + 1]) }
+
+  var cells: List<List<Text>> = [["From", "To", "Fee"]]
+  for row in rows(pricing) { cells.push([show(row.from), show(row.to), fee_text(row)]) }
+  cells
+}
+
+const alignments: [unicode.Align; 3] = [:right, :right, :left]
+
 pub fn text(pricing: Pricing) -> Text {
   claim succeeds == coverage.is_covered_once(pricing)
+  claim if succeeds {
+    result.contains(unicode.format_table(lines(pricing), alignments))
+  }
 
   if coverage.faults(pricing).first() is some(first) { fail NotCovered { first } }
-  var lines: List<List<Text>> = [["From", "To", "Fee"]]
-  for row in rows(pricing) { lines.push([show(row.from), show(row.to), fee_text(row)]) }
   "Fees for sending money, in Ghana cedis (GHS)\n\n"
-    + unicode.format_table(lines, [:right, :right, :left])
+    + unicode.format_table(lines(pricing), alignments)
     + "\nFees are rounded to the nearest pesewa. Half a pesewa is rounded up.\n"
 }

@@ -29,6 +29,12 @@ test "a fee that never varies is given as one sum" {
   expect fee_text(Band { from: 1_000, to: 5_000, rate: 1, cap: 10 }) == "10.00"
 }
 
+test "the smallest flat charge, rate and cap are all given" {
+  expect fee_text(Band { from: 1, to: 50, flat: 0.5, rate: 1 }) == "0.50 + 1% of the amount"
+  expect fee_text(Band { from: 1, to: 500, flat: 0.01, rate: 0.01, cap: 0.02 })
+    == "0.01 + 0.01% of the amount, at most 0.02 in all"
+}
+
 test "a gap or an overlap of one pesewa is enough to refuse it" {
   var pricing = sample()
   pricing.bands[0].to = each(49.99, 50.01)
