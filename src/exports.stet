@@ -10,6 +10,11 @@ import ./tariff
 pub fn write_tariff(folder: Path, pricing: Pricing) -> Notice {
   claim if not coverage.is_covered_once(pricing) { write never called }
   claim if coverage.is_covered_once(pricing) { write called }
+  claim before write(into, name, contents) {
+    into == folder and name == "tariff.txt" and contents == tariff.text(pricing)
+  }
+
+  claim (result is :done(_)) == (io.save returned _)
   claim never uses files except [write]
 
   text = tariff.text(pricing) catch fault {
@@ -21,10 +26,21 @@ pub fn write_tariff(folder: Path, pricing: Pricing) -> Notice {
 
 // A table that has gaps or overlaps can be reviewed too, and the list names them.
 pub fn write_review(folder: Path, review: Review) -> Notice {
+  claim write called
+  claim before write(into, name, contents) {
+    into == folder and name == "review.txt" and contents == findings.report(review)
+  }
+
+  claim (result is :done(_)) == (io.save returned _)
+  claim never uses files except [write]
+
   write(folder, "review.txt", findings.report(review))
 }
 
 fn write(folder: Path, name: Str, text: Str) -> Notice {
+  claim before io.save(_, contents, _) { contents == text }
+  claim never uses files except [io.make_folders, io.save]
+
   path: Path = "{folder}/{name}"
   {
     io.make_folders(folder)

@@ -14,6 +14,14 @@ import ./pricing { Pricing }
 import ./table_file { TableFile }
 import ./view
 
+// There's no way around the checks on a tariff, or on replacing the table's file.
+claim never uses files except [
+  exports.write_tariff,
+  exports.write_review,
+  TableFile.load,
+  TableFile.save,
+]
+
 // Edits the fee table in FOLDER, starting from a sample if there's none.
 data Options { folder: cli.File }
 
@@ -37,6 +45,13 @@ fn open(folder: Path) -> State {
 fn State.is_saved(self) -> Bool { @saved == @app.review.pricing }
 
 fn State.save(edit self, folder: Path) {
+  claim before TableFile.save(_, into, written) {
+    into == folder and written == old @app.review.pricing
+  }
+
+  claim @is_saved() == (TableFile.save returned _)
+  claim @is_saved() == (@app.save_failure is none)
+
   // After a failure the file may hold either table, so even an undo has to be saved.
   @saved = none
   @file.save(folder, @app.review.pricing) catch e {
@@ -50,6 +65,12 @@ fn State.save(edit self, folder: Path) {
 
 // These handlers are here so that the view needs no files.
 fn handle_files(folder: Path, edit state: State) {
+  // What's exported is the table on the screen, whether or not that's been saved.
+  claim before exports.write_tariff(_, exported) { exported == old state.app.review.pricing }
+  claim before exports.write_review(_, exported) {
+    exported.pricing == old state.app.review.pricing
+  }
+
   edit app = state.app
   if ui.is_pressed(:char('t')) {
     app.notice = exports.write_tariff(folder, app.review.pricing)
@@ -93,6 +114,8 @@ fn main() -> u8 {
 
 // Returns false if the table couldn't be saved. It's printed then, so that the work isn't lost.
 fn save_or_print(folder: Path, edit state: State) -> Bool {
+  claim if result { state.is_saved() } else { Console.print called }
+
   if not state.is_saved() { state.save(folder) }
   reason = state.app.save_failure else return true
   Console.print(json.pretty(json.encode(state.app.review.pricing)))
