@@ -1,3 +1,4 @@
+import ./model
 import ./pricing { sample }
 
 fn dodged_amounts(pricing: Pricing) -> List<Size?> {
@@ -33,4 +34,23 @@ test "a saving that takes four payments isn't easy" {
   ]
   pricing = Pricing { ..sample(), bands }
   expect dodged_amounts(pricing) == [none, 101, none] and Review(pricing).bands[2].has_splits
+}
+
+test "a review agrees with the plain model" (seed: Int) {
+  pricing = model.small_table(seed)
+  (review, savings) = (Review(pricing), model.savings(pricing))
+  expect review.faults.is_empty() == model.is_covered(pricing)
+  expect savings == review.splits.map(split => model.Saving {
+    cedis: split.cedis,
+    most: split.saving(split.cheapest).units,
+    short: if split.short is some(way) { split.saving(way).units } else { 0 },
+  })
+
+  for at, band in pricing.bands {
+    (verdict, (fees, commissions)) = (review.bands[at], model.takings(pricing, band))
+    expect verdict.revenue.fees == fees and verdict.revenue.commissions == commissions
+    expect (verdict.loss is not none) == (model.loss(pricing, band) > 0)
+    expect verdict.dodge?.split.cedis == model.easiest(pricing, savings, band)?.cedis
+    expect verdict.has_splits == savings.any(saving => model.is_in(band, saving.cedis * 100))
+  }
 }

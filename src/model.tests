@@ -1,0 +1,185 @@
+// A slow, plain version of the rules, and tables that are small enough for it. Sums are in pesewas.
+// It calls none of the program's functions, so that one slip can't change both.
+import random
+import ./band { Band }
+import ./money { Cedis, Hundredths }
+import ./pricing { Limits, Pricing, Typical }
+
+fn share(amount: Int, hundredths: Int) -> Int {
+  exact = amount * hundredths
+  exact / 10_000 + if exact % 10_000 >= 5_000 { 1 } else { 0 }
+}
+
+pub fn charge(amount: Int, flat: Int, hundredths: Int, cap: Int?) -> Int {
+  sum = flat + share(amount, hundredths)
+  if cap is some(most) and sum > most { most } else { sum }
+}
+
+pub fn fee_in(band: Band, amount: Int) -> Int {
+  charge(amount, band.flat.units, band.rate.units, band.cap?.units)
+}
+
+pub fn commission_in(band: Band, amount: Int) -> Int {
+  charge(amount, band.agent_flat.units, band.agent_rate.units, none)
+}
+
+pub fn is_in(band: Band, amount: Int) -> Bool { band.from.units <= amount <= band.to.units }
+
+pub fn is_permitted(pricing: Pricing, amount: Int) -> Bool {
+  pricing.limits.smallest.units <= amount <= pricing.limits.largest.units
+}
+
+pub fn fee(pricing: Pricing, amount: Int) -> Int? {
+  [band] = pricing.bands.filter(band => is_in(band, amount)) else return none
+  if is_permitted(pricing, amount) { fee_in(band, amount) } else { none }
+}
+
+pub fn is_covered(pricing: Pricing) -> Bool {
+  for amount in pricing.limits.smallest.units..=pricing.limits.largest.units {
+    if fee(pricing, amount) is none { return false }
+  }
+
+  true
+}
+
+// The most that the band loses on one payment, or 0.
+pub fn loss(pricing: Pricing, band: Band) -> Int {
+  var most = 0
+  for amount in band.from.units..=band.to.units {
+    if is_permitted(pricing, amount) {
+      most = max(most, commission_in(band, amount) - fee_in(band, amount))
+    }
+  }
+
+  most
+}
+
+// The fees and the commissions on the typical payments that the band prices.
+pub fn takings(pricing: Pricing, band: Band) -> (Int, Int) {
+  var fees = 0, commissions = 0
+  for typical in pricing.payments {
+    amount = typical.amount.units
+    if is_in(band, amount) and fee(pricing, amount) is some(charged) {
+      fees += charged * typical.count
+      commissions += commission_in(band, amount) * typical.count
+    }
+  }
+
+  (fees, commissions)
+}
+
+// The most that pieces save on an amount: in any number of payments, and in two or three.
+pub data Saving { cedis: Int, most: Int, short: Int }
+
+// Tries every set of at most `payments` pieces, of up to `largest` cedis each.
+fn least_cost(fees: [Int?], cedis: Int, largest: Int, payments: Int) -> Int? {
+  if cedis == 0 { return 0 }
+  if payments == 0 { return none }
+  var least: Int? = none
+  for piece in 1..=min(cedis, largest) {
+    first = fees[piece] else continue
+    rest = least_cost(fees, cedis - piece, piece, payments - 1) else continue
+    least = min(least else Int.max_value(), first + rest)
+  }
+
+  least
+}
+
+pub fn savings(pricing: Pricing) -> List<Saving> {
+  fees = List.filled_by(pricing.limits.check_up_to + 1, cedis => fee(pricing, cedis * 100))
+  var found = List<Saving>()
+  for cedis in 1..fees.size {
+    whole = fees[cedis] else continue
+    most = whole - (least_cost(fees, cedis, cedis, cedis) else panic("one payment sends it"))
+    short = whole - (least_cost(fees, cedis, cedis, 3) else panic("one payment sends it"))
+    if most > 0 { found.push(Saving { cedis, most, short }) }
+  }
+
+  found
+}
+
+// The lowest amount in the band that saves most in two or three payments, if that's enough.
+pub fn easiest(pricing: Pricing, found: [Saving], band: Band) -> Saving? {
+  var best: Saving? = none
+  for saving in found {
+    is_easy = is_in(band, saving.cedis * 100) and saving.short >= pricing.limits.easy_saving.units
+    if is_easy and saving.short > (best?.short else 0) { best = saving }
+  }
+
+  best
+}
+
+// Half are whole cedis, so that edges often meet the amounts that are split.
+fn draw_amount(edit rng: random.Rng, most_cedis: Int) -> Int {
+  if rng.chance(0.5) { rng.between(1, most_cedis) * 100 } else { rng.between(1, most_cedis * 100) }
+}
+
+// Half are from a few values, so that zeros and ties are common.
+fn draw_charge(edit rng: random.Rng, most: Int) -> Int {
+  if rng.chance(0.5) { [0, 0, 1, 50, 100][rng.below(5)] } else { rng.between(0, most) }
+}
+
+fn draw_band(edit rng: random.Rng, from: Int, to: Int) -> Band {
+  Band {
+    from: Cedis.units(from),
+    to: Cedis.units(to),
+    flat: Cedis.units(draw_charge(edit rng, 150)),
+    rate: Hundredths.units(draw_charge(edit rng, 2_000)),
+    cap: if rng.chance(0.3) { Cedis.units(draw_charge(edit rng, 300)) } else { none },
+    agent_flat: Cedis.units(draw_charge(edit rng, 60)),
+    agent_rate: Hundredths.units(draw_charge(edit rng, 1_500)),
+  }
+}
+
+// Up to five bands in any order, within 25 cedis. Some tables have gaps or overlaps, and in some
+// the bands reach beyond the permitted amounts or the check's limit.
+pub fn small_table(seed: Int) -> Pricing {
+  var rng = random.new(seed), bands = List<Band>(), top = 0
+  for row in 0..rng.between(2, 5) {
+    slip = if rng.chance(0.15) { [-100, -1, 1, 100][rng.below(4)] } else { 0 }
+    from = max(top + 1 + slip, 0)
+
+    // A narrow first band makes splits that take many payments.
+    top = max(top + draw_amount(edit rng, if row == 0 { 2 } else { 5 }), from)
+    bands.push(draw_band(edit rng, from, top))
+  }
+
+  rng.shuffle(edit bands)
+  largest = max(top + [0, 0, 0, 1, -1, -250][rng.below(6)], 1)
+  limits = Limits {
+    smallest: Cedis.units(min([1, 100, 100, 101, 200][rng.below(5)], largest)),
+    largest: Cedis.units(largest),
+    check_up_to: rng.between(6, 20),
+    easy_saving: Cedis.units(draw_charge(edit rng, 60)),
+  }
+
+  payments = List.filled_by(rng.below(6), _ => Typical {
+    amount: Cedis.units(draw_amount(edit rng, top / 100 + 1)),
+    count: rng.below(3_000),
+  })
+
+  Pricing { limits, bands, payments }
+}
+
+// The second band loses money and is easily avoided, and its cheapest split isn't its short one.
+pub fn awkward_table() -> Pricing {
+  Pricing {
+    limits: Limits { smallest: 1, largest: 6, check_up_to: 6, easy_saving: 0.5 },
+    bands: [
+      Band { from: 1, to: 1, flat: 0.01 },
+      Band { from: 1.01, to: 6, flat: 0.5, rate: 40, agent_flat: 1 },
+    ],
+    payments: [Typical { amount: 1.1, count: 100 }],
+  }
+}
+
+test "the small tables often have each case that the tests rely on" {
+  tables = List.filled_by(100, seed => small_table(seed))
+  expect 30 <= tables.count(pricing => is_covered(pricing)) <= 80
+  expect tables.count(pricing => savings(pricing).any(saving => 0 < saving.short < saving.most))
+    >= 5
+  expect tables.count(pricing => savings(pricing).any(saving => saving.short == 0)) >= 5
+  expect tables.count(pricing => pricing.bands.any(band => {
+    loss(pricing, band) > 0 and easiest(pricing, savings(pricing), band) is not none
+  })) >= 5
+}
