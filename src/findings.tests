@@ -1,4 +1,6 @@
+import ./model
 import ./pricing { Pricing, sample }
+import ./reader { blanks, pesewas }
 
 test "the list names each band that loses money or is easily avoided" {
   var pricing = sample()
@@ -37,4 +39,76 @@ test "a sound table says that nothing was found" {
 test "pieces are listed from the largest" {
   split = Review(sample()).splits.first_where(each => each.cedis == 520) else panic("it's there")
   expect pieces(split.cheapest) == "500 + 20"
+}
+
+test "a band can be listed twice, and its easy split is given though a longer one saves more" {
+  expect list(Review(model.awkward_table())).map(finding => finding.text) == [
+    "Band 3 (2.01 to 6.00) loses up to 0.20 a payment. On 2.01 the fee is 1.30 and the agent gets "
+      + "1.50.",
+    "Band 3 (2.01 to 6.00). Sending 6 as 3×2 costs 0.30 in place of 2.90, which saves 2.60.",
+  ]
+}
+
+// Returns the blanks of each line that fits `pattern`.
+fn lines_like(text: Str, pattern: Str) -> List<List<Text>> {
+  text.lines().filter_map(line => blanks(reader.squeezed(line), pattern))
+}
+
+fn read_range(text: Str) -> (Int, Int) {
+  (from, to) = text.cut_text(" to ")
+  (pesewas(from), pesewas(to else from))
+}
+
+test "the exported list has each loss, and its figures are the table's" (seed: Int) {
+  pricing = model.small_table(seed)
+  text = report(Review(pricing))
+  for at, band in pricing.bands {
+    listed = lines_like(
+      text,
+      "Loss Band {at + 1} (_) loses up to _ a payment. On _ the fee is _ and the agent gets _",
+    )
+    expect listed.size == Int(model.loss(pricing, band) > 0)
+    [[ends, loss, amount, fee, commission]] = listed else continue
+    expect read_range(ends) == (band.from.units, band.to.units)
+    expect model.is_in(band, pesewas(amount)) and model.is_permitted(pricing, pesewas(amount))
+    (charged, paid) = (pesewas(fee), pesewas(commission.trim_suffix(".")))
+    expect charged == model.fee_in(band, pesewas(amount))
+    expect paid == model.commission_in(band, pesewas(amount))
+    expect pesewas(loss) == paid - charged and pesewas(loss) == model.loss(pricing, band)
+  }
+}
+
+test "the exported list has each easily avoided band, and its pieces save what it says" (
+  seed: Int,
+) {
+  pricing = model.small_table(seed)
+  (text, savings) = (report(Review(pricing)), model.savings(pricing))
+  for at, band in pricing.bands {
+    listed = lines_like(
+      text,
+      "Easily avoided Band {at + 1} (_). Sending _ as _ costs _ in place of _, which saves _",
+    )
+    easiest = model.easiest(pricing, savings, band)
+    expect listed.size == Int(easiest is not none)
+    [[ends, amount, parts, cost, fee, saves]] = listed else continue
+    (cedis, saving) = (reader.whole(amount), pesewas(saves.trim_suffix(".")))
+    expect read_range(ends) == (band.from.units, band.to.units)
+    expect easiest?.cedis == cedis and easiest?.short == saving
+    expect reader.saving_from(pricing, cedis, parts) == saving and reader.payments(parts).size <= 3
+    expect model.fee(pricing, cedis * 100) == pesewas(fee)
+      and pesewas(fee) - pesewas(cost) == saving
+  }
+}
+
+test "the list says how far it looked, and for what saving" (seed: Int) {
+  pricing = model.small_table(seed)
+  (text, limits) = (report(Review(pricing)), pricing.limits)
+  (whole_cedis, count) = (limits.largest.units / 100, model.savings(pricing).size)
+  expect text.contains(
+    "up to {min(whole_cedis, limits.check_up_to)} that are cheaper in pieces: {count}."
+  )
+  expect text.contains("Larger amounts aren't checked.") == (whole_cedis > limits.check_up_to)
+  expect text.contains(
+    "save {if limits.easy_saving == 0 { "0.01" } else { limits.easy_saving.text() }} or more"
+  )
 }

@@ -161,15 +161,16 @@ pub fn small_table(seed: Int) -> Pricing {
   Pricing { limits, bands, payments }
 }
 
-// The second band loses money and is easily avoided, and its cheapest split isn't its short one.
+// The last band loses money and is easily avoided, and its cheapest split isn't its short one.
 pub fn awkward_table() -> Pricing {
   Pricing {
     limits: Limits { smallest: 1, largest: 6, check_up_to: 6, easy_saving: 0.5 },
     bands: [
       Band { from: 1, to: 1, flat: 0.01 },
-      Band { from: 1.01, to: 6, flat: 0.5, rate: 40, agent_flat: 1 },
+      Band { from: 1.01, to: 2, flat: 0.1 },
+      Band { from: 2.01, to: 6, flat: 0.5, rate: 40, agent_flat: 1.5 },
     ],
-    payments: [Typical { amount: 1.1, count: 100 }],
+    payments: [Typical { amount: 2.1, count: 100 }],
   }
 }
 

@@ -1,4 +1,6 @@
+import ./model
 import ./pricing { sample }
+import ./reader { blanks, pesewas }
 
 test "the tariff gives each band's range and fee" {
   expect text(sample()) == """
@@ -39,4 +41,41 @@ test "a gap or an overlap of one pesewa is enough to refuse it" {
   var pricing = sample()
   pricing.bands[0].to = each(49.99, 50.01)
   expect text(pricing) fails NotCovered { .. }
+}
+
+// Returns the flat charge, the rate and the cap that these words give.
+fn read_fee(words: Str) -> (Int, Int, Int?) {
+  (formula, cap) = words.trim_suffix(" in all").cut_text(", at most ")
+  most = cap.map(sum => pesewas(sum))
+  if blanks(formula, "_ + _% of the amount") is some([flat, rate]) {
+    (pesewas(flat), reader.hundredths(rate), most)
+  } else if blanks(formula, "_% of the amount") is some([rate]) {
+    (0, reader.hundredths(rate), most)
+  } else {
+    (if words == "Free" { 0 } else { pesewas(words) }, 0, none)
+  }
+}
+
+test "a customer who reads the tariff finds each permitted amount once, with its fee" (seed: Int) {
+  pricing = model.small_table(seed)
+  if not model.is_covered(pricing) {
+    expect text(pricing) fails NotCovered { .. }
+    return
+  }
+
+  tariff = text(pricing)
+  printed = tariff.lines()
+  var next = pricing.limits.smallest.units
+  for line in printed[3..printed.size - 2] {
+    some([from, to, words]) = blanks(reader.squeezed(line), "_ _ _") else panic("can't read {line}")
+    (flat, rate, cap) = read_fee(words)
+    expect pesewas(from) == next
+    for amount in pesewas(from)..=pesewas(to) {
+      expect model.fee(pricing, amount) == model.charge(amount, flat, rate, cap)
+    }
+
+    next = pesewas(to) + 1
+  }
+
+  expect next == pricing.limits.largest.units + 1
 }
