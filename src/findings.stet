@@ -3,7 +3,7 @@ import unicode
 import ./band { Band }
 import ./coverage { Fault }
 import ./money { Amount, Cedis, show }
-import ./review { Dodge, Review }
+import ./review { BandReview, Dodge, Review }
 import ./splits
 import ./ways { Way }
 
@@ -16,24 +16,54 @@ pub table Kind | title: Str {
 
 pub data Finding { kind: Kind, text: Text }
 
+spec fn count_of(found: [Finding], kind: Kind) -> Int {
+  found.count(finding => finding.kind == kind)
+}
+
 // Gaps and overlaps come first, since they stop the tariff from being exported.
 pub fn list(review: Review) -> List<Finding> {
+  // There's one for each problem, and none besides.
+  claim count_of(result, :gap) == review.faults.count(fault => fault.bands == 0)
+  claim count_of(result, :overlap) == review.faults.count(fault => fault.bands > 0)
+  claim count_of(result, :loss) == review.bands.count(verdict => verdict.loss is not none)
+  claim count_of(result, :avoidable) == review.bands.count(verdict => verdict.dodge is not none)
+
   var found = review.faults.map(fault => of_fault(fault))
   for at, band in review.pricing.bands {
-    name = "Band {at + 1} ({range(band.from, band.to)})"
-    if review.bands[at].loss is some(amount) {
-      found.push(Finding { kind: :loss, text: "{name} {loss_text(band, amount)}" })
-    }
+    invariant count_of(found, :gap) == review.faults.count(fault => fault.bands == 0)
+    invariant count_of(found, :overlap) == review.faults.count(fault => fault.bands > 0)
+    invariant count_of(found, :loss)
+      == review.bands[..at].count(verdict => verdict.loss is not none)
+    invariant count_of(found, :avoidable)
+      == review.bands[..at].count(verdict => verdict.dodge is not none)
 
-    if review.bands[at].dodge is some(dodge) {
-      found.push(Finding { kind: :avoidable, text: "{name}. {dodge_text(dodge)}" })
-    }
+    found.append(of_band(at, band, review.bands[at]))
+  }
+
+  found
+}
+
+fn of_band(at: Size, band: Band, verdict: BandReview) -> List<Finding> {
+  claim count_of(result, :gap) == 0 and count_of(result, :overlap) == 0
+  claim count_of(result, :loss) == Int(verdict.loss is not none)
+  claim count_of(result, :avoidable) == Int(verdict.dodge is not none)
+
+  name = "Band {at + 1} ({range(band.from, band.to)})"
+  var found = List<Finding>()
+  if verdict.loss is some(amount) {
+    found.push(Finding { kind: :loss, text: "{name} {loss_text(band, amount)}" })
+  }
+
+  if verdict.dodge is some(dodge) {
+    found.push(Finding { kind: :avoidable, text: "{name}. {dodge_text(dodge)}" })
   }
 
   found
 }
 
 pub fn of_fault(fault: Fault) -> Finding {
+  claim result.kind == if fault.bands == 0 { Kind.gap } else { Kind.overlap }
+
   amounts = range(fault.from, fault.to)
   if fault.bands == 0 {
     return Finding { kind: :gap, text: "No band covers {amounts}." }

@@ -237,6 +237,11 @@ fn bands_pane(edit app: App, max_height: Size) {
 }
 
 fn band_row(app: App, row: Size, focused: Cell?) -> List<Run> {
+  // Neither flag hides the other.
+  claim result is [.., shown, _]
+    and shown.text.starts_with("loss") == (app.review.bands[row].loss is not none)
+    and shown.text.ends_with("easy") == (app.review.bands[row].dodge is not none)
+
   verdict = app.review.bands[row]
   flags = match (verdict.loss is not none, verdict.dodge is not none) {
     (true, true) => Run { text: "loss, easy", style: bad }

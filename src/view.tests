@@ -1,4 +1,5 @@
 // A Session runs the view with no terminal.
+import ./model
 import ./pricing { Pricing, sample }
 
 const up = "\x1b[A"
@@ -166,4 +167,11 @@ test "a long table scrolls on a small screen, and fits on a tall one" {
   expect has_row(screen, "15 9,991.01 10,000.00") and not has_row(screen, "1 1.00 50.00")
   session.resize((80, 40))
   expect has_row(render(edit session, edit app).text(), "1 1.00 50.00")
+}
+
+test "a band that loses money and is easily avoided has both flags" {
+  expect has_row(
+    screen_of(model.awkward_table(), ""),
+    "3 2.01 6.00 0.50 40% none 1.50 0% loss, easy -16.00",
+  )
 }
