@@ -1,6 +1,7 @@
 // A Session runs the view with no terminal.
 import ./model
 import ./pricing { Pricing, sample }
+import ./reader { blanks, pesewas, squeezed }
 
 const up = "\x1b[A"
 const down = "\x1b[B"
@@ -26,7 +27,7 @@ fn screen_of(take pricing: Pricing, keys: Str) -> Text {
 
 // Ignores how much space there is between the cells.
 fn has_row(screen: Str, cells: Str) -> Bool {
-  screen.lines().any(line => line.replace("│", " ").words().list().join(" ").contains(cells))
+  screen.lines().any(line => squeezed(line).contains(cells))
 }
 
 fn cursor_after(keys: Str) -> Text {
@@ -174,4 +175,100 @@ test "a band that loses money and is easily avoided has both flags" {
     screen_of(model.awkward_table(), ""),
     "3 2.01 6.00 0.50 40% none 1.50 0% loss, easy -16.00",
   )
+}
+
+test "the list of splits gives each way its own saving" {
+  expect has_row(screen_of(model.awkward_table(), "s"), "6 2.90 6×1 2.84 3×2 2.60")
+}
+
+// The lines of a screen that's large enough for nothing to wrap or scroll.
+fn large_screen(edit app: App, keys: Str) -> List<Text> {
+  var session = ui.Session.new((180, 50), theme)
+  session.send_keys(keys, uses_alt: false)
+  render(edit session, edit app).text().lines().map(line => Text(line))
+}
+
+fn expect_band_row(pricing: Pricing, row: Size, line: Str) {
+  (band, savings) = (pricing.bands[row], model.savings(pricing))
+  some([from, to, flat, rate, cap, agent_flat, agent_rate, rest]) =
+    blanks(squeezed(line), "{row + 1} _ _ _ _% _ _ _% _") else panic("can't read {line}")
+  expect [from, to, flat, agent_flat].map(sum => pesewas(sum))
+    == [band.from, band.to, band.flat, band.agent_flat].map(sum => sum.units)
+  expect reader.hundredths(rate) == band.rate.units
+  expect reader.hundredths(agent_rate) == band.agent_rate.units
+  expect band.cap?.units == if cap == "none" { none } else { pesewas(cap) }
+
+  var flags = List<Text>()
+  if model.loss(pricing, band) > 0 { flags.push("loss") }
+  if model.easiest(pricing, savings, band) is not none { flags.push("easy") }
+  if flags.is_empty() and savings.any(saving => model.is_in(band, saving.cedis * 100)) {
+    flags.push("splits")
+  }
+
+  net = rest.words().last() else panic("{line} has no net revenue")
+  (fees, commissions) = model.takings(pricing, band)
+  expect rest.trim_suffix(net).trim() == flags.join(", ") and pesewas(net) == fees - commissions
+}
+
+fn expect_payment_row(pricing: Pricing, row: Size, line: Str) {
+  typical = pricing.payments[row]
+  pane = line.split_text("│").get(1) else panic("{line} has no border")
+  some([amount, count, fee]) = blanks(squeezed(pane), "_ _ _") else panic("can't read {line}")
+  expect pesewas(amount) == typical.amount.units and reader.whole(count) == typical.count
+  expect model.fee(pricing, typical.amount.units)
+    == if fee == "no fee" { none } else { pesewas(fee) }
+}
+
+test "each row on the screen has the model's figures and flags" (seed: Int) {
+  var app = App(model.small_table(seed))
+  (lines, pricing) = (large_screen(edit app, ""), app.review.pricing)
+  bands = lines.find_where(line => line.contains("Flags")) else panic("the bands have headings")
+  payments = lines.find_where(line => line.contains("Count")) else panic("so do the payments")
+  for row in 0..pricing.bands.size { expect_band_row(pricing, row, lines[bands + 1 + row]) }
+  for row in 0..pricing.payments.size {
+    expect_payment_row(pricing, row, lines[payments + 1 + row])
+  }
+
+  // findings.tests checks these words against the model.
+  found = findings.list(app.review)
+  expect lines[payments - 1].contains("Findings: {found.size} ")
+  for at, finding in found {
+    expect lines[payments + at].contains("{finding.kind.title}: {finding.text}")
+  }
+
+  expect lines[payments + found.size].contains(findings.scope(app.review))
+}
+
+test "the revenue on the screen is the sum of the bands', and says what it leaves out" (seed: Int) {
+  pricing = model.small_table(seed)
+  var app = App(pricing)
+  lines = large_screen(edit app, "").map(line => squeezed(line))
+  some([net, fees, commissions]) =
+    blanks(lines[0], "Net GHS _ Fees _ Commissions _") else panic("can't read {lines[0]}")
+  expect pesewas(fees) == pricing.bands.sum(band => model.takings(pricing, band).0)
+  expect pesewas(commissions) == pricing.bands.sum(band => model.takings(pricing, band).1)
+  expect pesewas(net) == pesewas(fees) - pesewas(commissions)
+
+  unpriced = pricing.payments.filter(typical => model.fee(pricing, typical.amount.units) is none)
+  warning = blanks(lines[1], "Left out, as no single band prices them: _ _")
+  expect unpriced.sum(typical => typical.count)
+    == if warning is some([count, _]) { reader.whole(count) } else { 0 }
+}
+
+test "each split on the screen adds up and saves what it says, and none is missing" (seed: Int) {
+  pricing = model.small_table(seed)
+  var app = App(pricing)
+  (rows, savings) = (large_screen(edit app, "s").split_off(3), model.savings(pricing))
+  expect squeezed(rows[savings.size]).is_empty()
+  for at, saving in savings {
+    cells = squeezed(rows[at]).replace(" + ", "+").words().map(cell => cell.replace("+", " + "))
+    expect cells.size == if saving.short > 0 { 6 } else { 4 }
+    expect reader.whole(cells[0]) == saving.cedis
+    expect model.fee(pricing, saving.cedis * 100) == pesewas(cells[1])
+    expect reader.saving_from(pricing, saving.cedis, cells[2]) == saving.most
+    expect pesewas(cells[3]) == saving.most
+    if saving.short == 0 { continue }
+    expect reader.saving_from(pricing, saving.cedis, cells[4]) == saving.short
+    expect pesewas(cells[5]) == saving.short and reader.payments(cells[4]).size <= 3
+  }
 }
