@@ -70,6 +70,10 @@ test "Enter edits what's there, and Backspace starts from nothing" {
   expect cursor_after("{down.repeat(4)}{right.repeat(4)}\x7f\r") == "none"
 }
 
+test "a value can be pasted into a cell that's being edited" {
+  expect cursor_after("\t{right}\x7f\x1b[200~ 1,250\n\x1b[201~\r") == "1,250"
+}
+
 test "Esc drops what was typed" {
   expect screen_of(sample(), "25\x1b") == screen_of(sample(), "")
 }

@@ -1,0 +1,99 @@
+import ./model
+
+type Row = Int where 0 <= it <= 5
+type Typed = Int where -1 <= it <= 25
+
+type Step =
+  | type_limit(LimitField, Typed)
+  | type_band(Row, BandField, Typed)
+  | type_payment(Row, PaymentField, Typed)
+  | add_band(Row)
+  | delete_band(Row)
+  | join(Row)
+  | add_payment(Row)
+  | delete_payment(Row)
+  | undo
+  | redo
+
+fn App.select(edit self, row: Row) {
+  @cursor.band = row % max(@review.pricing.bands.size, 1)
+  @cursor.payment = row % max(@review.pricing.payments.size, 1)
+}
+
+// Types into the editor, and makes the same change to `expected`.
+fn App.enter(edit self, cell: Cell, typed: Typed, edit expected: Pricing) {
+  @draft = Draft { cell, text: "{typed}" }
+  expect @accept_draft() == (@draft is none)
+  cell.set(edit expected, "{typed}")
+}
+
+// Takes the step in the editor, and then edits `expected`. Fails if the edit should be refused.
+fn App.take_step(edit self, step: Step, edit expected: Pricing) {
+  match step {
+    :type_band(row, _, _)
+      | :type_payment(row, _, _)
+      | :add_band(row)
+      | :delete_band(row)
+      | :join(row)
+      | :add_payment(row)
+      | :delete_payment(row) => @select(row)
+    :type_limit(_, _) | :undo | :redo => {}
+  }
+
+  (band, payment) = (@cursor.band, @cursor.payment)
+  (has_bands, has_payments) = (expected.bands.size > 0, expected.payments.size > 0)
+  match step {
+    :type_limit(field, typed) => @enter(:limit(field), typed, edit expected)
+    :type_band(_, field, typed) => if has_bands { @enter(:band(band, field), typed, edit expected) }
+    :type_payment(_, field, typed) => if has_payments {
+      @enter(:payment(payment, field), typed, edit expected)
+    }
+    :add_band(_) => {
+      @add_band()
+      _ = rows.add_band(edit expected, band)
+    }
+    :delete_band(_) => {
+      @delete_band()
+      if has_bands { _ = expected.bands.remove(band) }
+    }
+    :join(_) => {
+      @join_neighbors()
+      if has_bands { rows.join_neighbors(edit expected.bands, band) }
+    }
+    :add_payment(_) => {
+      @add_payment()
+      added = Typical { amount: expected.limits.smallest, count: 0 }
+      expected.payments.insert(if has_payments { payment + 1 } else { 0 }, added)
+    }
+    :delete_payment(_) => {
+      @delete_payment()
+      if has_payments { _ = expected.payments.remove(payment) }
+    }
+    :undo => @undo()
+    :redo => @redo()
+  }
+}
+
+test "edits, undo and redo agree with a plain list of tables" (seed: Int, steps: [Step; 20]) {
+  var app = App(model.small_table(seed))
+  var history: List<Pricing> = [app.review.pricing], at = 0
+  for step in steps {
+    var expected = copy history[at], is_refused = false
+    app.notice = none
+    app.take_step(step, edit expected) catch _ { is_refused = true }
+    expected.bands.sort_by(band => band.from)
+    if step is :undo | :redo {
+      next = if step is :undo { at - 1 } else { at + 1 }
+      if 0 <= next < history.size { at = next } else { is_refused = true }
+    } else if not is_refused and expected != history[at] {
+      at += 1
+      history.truncate(at)
+      history.push(expected)
+    }
+
+    expect app.review.pricing == history[at]
+    expect (app.notice is some(:refused(_))) == is_refused
+    expect app.cursor.band < max(history[at].bands.size, 1)
+    expect app.cursor.payment < max(history[at].payments.size, 1)
+  }
+}
