@@ -104,3 +104,76 @@ test "an export that fails says so" {
   Stdin.after(2s, "q")
   expect main() == 0 and Stdout.out.contains("Can't export") and not Stdout.out.contains("Exported")
 }
+
+// Runs the editor while `meanwhile` does something to its files, and returns the exit code.
+fn main_beside<E>(meanwhile: concurrent fn() fails E) -> u8 {
+  tasks.all(() => main(), () => meanwhile()).0
+}
+
+test "Ctrl-C while typing drops that value, and saves the ones before it" {
+  run_as_written()
+  Stdin.after(1s, "2\r3\x03")
+  expect main() == 130 and saved_start() == 2
+}
+
+test "an edit is saved while the list of splits is open, and while keys keep coming" {
+  run_as_written()
+  Stdin.after(1s, each("2\r", "2\rs"))
+  for tenth in 11..30 { Stdin.after(100ms * tenth, "\x1b[B") }
+  Stdin.after(4s, "\x03")
+  _ = main_beside(() => {
+    _ = tasks.sleep(2s)
+    expect saved_start() == 2
+  })
+}
+
+test "a failed save is tried again without a key being pressed" {
+  run_as_written()
+  Fs.free_bytes = 0
+  Stdin.after(1s, "2\r")
+  Stdin.after(4s, "q")
+  code = main_beside(() => {
+    _ = tasks.sleep(2s)
+    Fs.free_bytes = 1_000_000
+    _ = tasks.sleep(1s)
+    expect saved_start() == 2
+  })
+
+  expect code == 0 and Log.lines.is_empty()
+}
+
+test "an undo is saved, at whichever step the save before it failed" {
+  run_as_written()
+  TableFile.new().save("fees", pricing.sample())
+  var state = open("fees")
+  state.app.delete_band()
+  Fs.failing_changes = [Fs.changes_tried + each(0..12)]
+  state.save("fees")
+  Fs.failing_changes = []
+  state.app.undo()
+  expect save_or_print("fees", edit state) and saved_start() == 1
+}
+
+test "if someone else changes the file, theirs is kept, and mine is printed and exported" {
+  run_as_written()
+  Stdin.after(2s, "\x1b[C\x1b[C.77\r")
+  Stdin.after(3s, "tq")
+  code = main_beside(() => {
+    _ = tasks.sleep(1s)
+    io.save("fees/table.json", "their work")
+  })
+
+  expect code == 1 and io.read_text("fees/table.json") == "their work"
+  expect Stdout.out.contains("Not saved: something else has changed table.json")
+  expect Stdout.out.contains(`"flat": 0.77`)
+  expect io.read_text("fees/tariff.txt").contains("50.00  0.77")
+}
+
+test "a file that can't be read isn't taken for a new folder" {
+  run_as_written()
+  Fs.files["fees/table.json"] = copy "their work".bytes
+  Fs.denied = ["fees/table.json"]
+  Stdin.after(1s, "q")
+  expect main() == 1 and Fs.files["fees/table.json"] == "their work"
+  expect Log.lines.any(line => line.contains("can't open table.json"))
+}
