@@ -147,8 +147,10 @@ test "an undo is saved, at whichever step the save before it failed" {
   TableFile.new().save("fees", pricing.sample())
   var state = open("fees")
   state.app.delete_band()
-  Fs.failing_changes = [Fs.changes_tried + each(0..12)]
+  step = each(0..12)
+  Fs.failing_changes = [step]
   state.save("fees")
+  if step == 0 { expect state.app.save_failure is not none }
   Fs.failing_changes = []
   state.app.undo()
   expect save_or_print("fees", edit state) and saved_start() == 1
