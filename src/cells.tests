@@ -27,6 +27,25 @@ test "an empty cap is no cap" {
   expect pricing.bands[4].cap is none
 }
 
+test "a value at the end of its range is accepted" {
+  (cell, typed, shown) = each(
+    (Cell.band(1, :from), "250", "250.00"),
+    (Cell.band(1, :to), "50.01", "50.01"),
+    (Cell.band(1, :flat), "1000000", "1,000,000.00"),
+    (Cell.band(1, :rate), "100", "100%"),
+    (Cell.band(1, :cap), "0", "0.00"),
+    (Cell.limit(:smallest), ".01", "0.01"),
+    (Cell.limit(:largest), "1", "1.00"),
+    (Cell.limit(:check_up_to), "1", "1"),
+    (Cell.limit(:check_up_to), "10000", "10,000"),
+    (Cell.payment(0, :count), "0", "0"),
+    (Cell.payment(0, :count), "1000000000", "1,000,000,000"),
+  )
+  var pricing = sample()
+  cell.set(edit pricing, typed)
+  expect cell.text(pricing) == shown
+}
+
 test "a value that doesn't fit is refused" {
   (cell, typed) = each(
     (Cell.band(1, :from), "250.01"),

@@ -28,6 +28,12 @@ test "gaps and overlaps come first" {
   ]
 }
 
+test "an overlap says how many bands it's in" {
+  pricing = Pricing { ..sample(), bands: List.filled(3, Band { from: 1, to: 10_000 }) }
+  expect list(Review(pricing))
+    == [Finding { kind: :overlap, text: "3 bands cover 1.00 to 10,000.00." }]
+}
+
 test "a sound table says that nothing was found" {
   var pricing = Pricing { ..sample(), bands: [Band { from: 1, to: 500.5, flat: 1 }] }
   pricing.limits.largest = 500.5
@@ -39,6 +45,15 @@ test "a sound table says that nothing was found" {
 test "pieces are listed from the largest" {
   split = Review(sample()).splits.first_where(each => each.cedis == 520) else panic("it's there")
   expect pieces(split.cheapest) == "500 + 20"
+}
+
+test "large pieces and counts have commas" {
+  expect pieces(Way {
+    parts: [
+      ways.Part { cedis: 1, fee: 0, times: 1_200 },
+      ways.Part { cedis: 2_500, fee: 0, times: 3 },
+    ],
+  }) == "3×2,500 + 1,200×1"
 }
 
 test "a band can be listed twice, and its easy split is given though a longer one saves more" {

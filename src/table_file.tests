@@ -77,3 +77,13 @@ test "a save that was refused doesn't make another editor's table mine to overwr
   expect mine.save("fees", sample()) fails ChangedElsewhere {}
   expect saved() == counting(2)
 }
+
+test "an older table that someone has put back isn't overwritten" {
+  var file = TableFile.new()
+  file.save("fees", counting(1))
+  backup = io.read("fees/table.json")
+  file.save("fees", counting(2))
+  io.save("fees/table.json", backup)
+  expect file.save("fees", counting(3)) fails ChangedElsewhere {}
+  expect saved() == counting(1)
+}

@@ -1,6 +1,6 @@
 // A Session runs the view with no terminal.
 import ./model
-import ./pricing { Pricing, sample }
+import ./pricing { Pricing, Typical, sample }
 import ./reader { blanks, pesewas, squeezed }
 
 const up = "\x1b[A"
@@ -56,6 +56,13 @@ test "typing a number changes the cell, the revenue and the findings" {
   // The second band's commission falls by 0.10 on 43,000 payments.
   screen = screen_of(sample(), "{down}{right.repeat(5)}.5\r")
   expect screen.contains("Net GHS 72,050.00 (+4,300.00)") and not screen.contains("Loss")
+}
+
+test "a change in revenue of one pesewa is shown with its sign, as is one payment left out" {
+  pricing = Pricing { ..sample(), payments: [Typical { amount: 20, count: 1 }] }
+  expect screen_of(pricing, "{right}{right}.49\r").contains("Net GHS 0.29 (-0.01)")
+  expect screen_of(pricing, "{right}{right}.51\r").contains("Net GHS 0.31 (+0.01)")
+  expect screen_of(pricing, "21\r").contains("no single band prices them: 1 payment\n")
 }
 
 test "a gap is reported, and its payments are left out of the revenue" {
@@ -159,6 +166,14 @@ test "s lists the splits, and Esc goes back to the same cell" {
   expect has_row(screen_of(sample(), "s"), "501 6.01 500 + 1 3.01")
   expect has_row(screen_of(sample(), "s\x1b[F"), "1,000 11.00 2×500 6.00 2×500 6.00")
   expect cursor_after("\t{down}s{down}d5\x1b") == "55.00"
+}
+
+test "the list of splits opens at the selected band's first" {
+  var pricing = model.awkward_table()
+  (pricing.bands[1].to, pricing.bands[2].from) = (2.99, 3)
+  var app = App(pricing)
+  _ = type_into(edit app, "{down}{down}s")
+  expect app.split_row is some(row) and app.review.splits[row].cedis == 3
 }
 
 test "the list of splits may be empty" {
