@@ -23,6 +23,7 @@
 - A fee is paid on top of the amount, so the pieces of a split add up to the whole amount.
 - A commission that equals the fee isn't a loss.
 - Sums go up to 1,000,000.00, counts to a billion and rates to 100%. Sums and rates have two decimals, and a value with more is refused, not rounded.
+- A typed comma has to separate thousands, in a number with no sign. So 1,5 and 0,500 are refused, as is a typed 1.500.
 - Bands are kept in order of their lowest amounts, and can't end before they start.
 - A new band fills the lowest gap, or else takes the upper half of the selected band. It starts with the selected band's charges.
 - An export replaces the last one, and a refused tariff leaves the last one in place. The review list can be exported despite gaps and overlaps, and names them.

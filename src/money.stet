@@ -41,6 +41,9 @@ fn read_number<D: Decimal>(typed: Str) -> D? {
   text = typed.trim()
   digits = text.replace(",", "")
   if digits != text and (digits.with_commas() != text or text[0] is not '1'..='9') { return none }
+
+  // Even zeros count as decimals, since 1.500 may have been meant as 1,500.
+  if digits.cut('.') is (_, some(decimals)) and decimals.size > 2 { return none }
   D.read(digits)
 }
 

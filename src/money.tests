@@ -19,6 +19,12 @@ test "a number that would have to be guessed at or rounded is refused" {
   expect read_whole(each("1.5", "99999999999999999999")) is none
 }
 
+test "a third decimal is refused even if it's a zero" {
+  expect read_amount("1.500") is none
+    and read_rate("0.750") is none
+    and read_whole("12.000") is none
+}
+
 test "what's shown can be typed back" (amount: Amount, rate: Percent) {
   expect read_amount(show(amount)) == amount and read_rate(show_rate(rate)) == rate
 }
