@@ -29,18 +29,47 @@ The argument is a folder. The table is saved there as table.json whenever it cha
 
 In the sample, band 2 loses money. Press Down, then Right five times, and type `.5` and Enter. Its flag goes, and net revenue rises by 4,300.00.
 
-A fee is the band's flat charge plus its rate of the amount, up to its cap. A commission is the agent's flat sum plus the agent's rate of the amount. A band's flags are `loss`, `easy` if two or three payments in place of one save at least the "Easy saving", and otherwise `splits` if some other split saves anything.
+A fee is the band's flat charge plus its rate of the amount, up to its cap. A commission is the agent's flat sum plus the agent's rate of the amount. A band's flags are `loss`, and `easy` if two or three payments in place of one save at least the "Easy saving". A band with neither has `splits` if some other split saves anything.
 
 Splits are checked up to 2,000 cedis at first, and you can raise that to 10,000, where a change takes about half a second. A band above the limit isn't flagged for them.
 
 ## What's proved
 
-- The tariff is written only if every permitted amount, to the pesewa, is in exactly one band, and such a table is never refused. Each permitted amount is then in exactly one of the tariff's rows.
-- Each split that's found adds up to its amount, gives each piece the table's rounded fee, and costs less than one payment.
-- If any whole-cedi pieces send a checked amount for less, a split at least as cheap is found. The same holds among splits of at most three payments.
-- A fee is the flat charge plus the percentage rounded to the nearest whole pesewa, or the cap if that's less.
-- A loss is found in a band exactly when the commission is above the fee on some permitted amount in it, to the pesewa.
+These hold for every table. They cover the calls that return, so they don't rule out a crash.
+
+**Fees and revenue**
+- A fee is the flat charge plus the percentage rounded to the nearest whole pesewa, or the cap if that's less. A commission is rounded the same way, and has no cap.
+- Revenue, in all and for each band, adds each typical payment's fee and commission once. A payment that no single band prices is counted as left out.
+
+**The review, which the screen and review.txt are drawn from**
+- All of it is of the one table that it holds.
+- Its gaps and overlaps name just the permitted amounts that aren't in exactly one band.
+- Each split adds up to its amount, gives each piece the table's rounded fee, and costs less than one payment. No amount is listed twice.
+- If any whole-cedi pieces send a checked amount for less, a split at least as cheap is there. The same holds among splits of at most three payments.
+- A band has a loss exactly when the commission is above the fee on some permitted amount in it, to the pesewa. No such amount loses more than the one that's named.
+- A band is easily avoided exactly when a checked amount in it has a split of at most three payments that saves at least the "Easy saving". No such split saves more than the one that's named.
+- A band's row has `loss` and `easy` exactly when those hold. There are as many findings of each kind as there are problems of that kind.
+
+Beyond that, the words and figures on the screen and in review.txt are only tested.
+
+**The tariff**
+- It's written only if every permitted amount, to the pesewa, is in exactly one band, and such a table is never refused.
+- Each permitted amount is then in exactly one row, no other amount is in any, and the rows are in order.
+- Each row gives its own ends, and following its words leads to the table's fee for every amount in it.
+
+Writing a sum or a rate in digits, lining up the columns, and the lines above and below the rows are only tested.
+
+**Files**
+- Both exports are made from the table that's being edited, saved or not. An export or a save counts as done exactly when its write succeeded.
+- Only loading, saving and the two exports touch files.
+
+Which path is written, and leaving someone else's file alone, are only tested.
 
 ## What's only tested
 
-Revenue, choosing which bands are easily avoided, the ranges given for gaps and overlaps, and that a tie between splits goes to the fewest payments. So are editing, undo, saving, and turning the results into the words on the screen and in both exports. The ranges of values are checked as they're typed or loaded.
+- **What people read.** On generated tables of up to about 25 cedis, tests read the screen and both exports back, and check their figures against a slow, plain model, src/model.tests. Larger figures, the wording of gaps and overlaps, and the fit at 80 columns have examples.
+- **Ties.** Between splits, one goes to the fewest payments. Between a band's easy splits, it goes to the lowest amount.
+- **Editing.** Generated edits, undos and redos are compared with a plain list of tables. Keys, typed values, and adding and joining bands have examples.
+- **Saving.** Tests try a failing disk and a power cut at each step, two editors at once, signals, retries, and printing a table that can't be saved. Two editors take turns, but another program's write in the instant before a save can be lost.
+
+The ranges of values are checked at run time, as they're typed or loaded.
