@@ -179,3 +179,28 @@ test "a file that can't be read isn't taken for a new folder" {
   expect main() == 1 and Fs.files["fees/table.json"] == "their work"
   expect Log.lines.any(line => line.contains("can't open table.json"))
 }
+
+test "edits that are replaced after they were saved are printed at the end" {
+  run_as_written()
+  Stdin.after(1s, "2\r")
+  Stdin.after(3s, each("q", "\x03"))
+  code = main_beside(() => {
+    _ = tasks.sleep(2s)
+    io.save("fees/table.json", "an older copy")
+  })
+
+  expect code == 1 and Stdout.out.contains(`"from": 2.00`)
+  expect io.read_text("fees/table.json") == "an older copy"
+}
+
+test "edits that are removed after they were saved are saved again at the end" {
+  run_as_written()
+  Stdin.after(1s, "2\r")
+  Stdin.after(3s, "q")
+  code = main_beside(() => {
+    _ = tasks.sleep(2s)
+    io.remove_tree("fees")
+  })
+
+  expect code == 0 and saved_start() == 2
+}
