@@ -32,15 +32,18 @@ const time_to_stop = 5s
 
 const save_interval = 250ms
 
-// `saved` is the table that the file holds.
-type State { app: App, file: TableFile, saved: Pricing? }
+// `saved` is the table that the file held when it was last read or written.
+type State { app: App, file: TableFile, opened: Pricing, saved: Pricing? }
 
 fn open(folder: Path) -> State {
   var file = TableFile.new()
-  loaded = file.load(folder) else return State { app: App(pricing.sample()), file, saved: none }
-  app = App(loaded)
-  State { saved: app.review.pricing, app, file }
+  loaded = file.load(folder)
+  app = App(loaded else pricing.sample())
+  opened = app.review.pricing
+  State { opened, saved: if loaded is none { none } else { opened }, app, file }
 }
+
+fn State.is_edited(self) -> Bool { @opened != @app.review.pricing }
 
 fn State.is_saved(self) -> Bool { @saved == @app.review.pricing }
 
@@ -99,9 +102,8 @@ fn main() -> u8 {
   options = cli.read<Options>("feebands") catch e { return cli.report(e) }
   folder = options.folder.path()
   var state = open(folder) catch e { return io.report(1, "feebands: can't open table.json: {e}") }
-  opened = state.app.review
   ending = run_on_screen(folder, edit state) catch e {
-    if state.app.review.pricing != opened.pricing { _ = save_or_print(folder, edit state) }
+    if state.is_edited() { _ = save_or_print(folder, edit state) }
     return io.report(1, "feebands: can't use the terminal: {e}")
   }
 
@@ -115,6 +117,9 @@ fn main() -> u8 {
 // Returns false if the table couldn't be saved. It's printed then, so that the work isn't lost.
 fn save_or_print(folder: Path, edit state: State) -> Bool {
   claim if result { state.is_saved() } else { Console.print called }
+
+  // An earlier save doesn't count, since anything may have happened to the file after it.
+  claim if old state.is_edited() { TableFile.save returned _ or Console.print called }
 
   if not state.is_saved() { state.save(folder) }
   reason = state.app.save_failure else return true
