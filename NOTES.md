@@ -28,5 +28,5 @@
 - A new band fills the lowest gap, or else takes the upper half of the selected band. It starts with the selected band's charges.
 - An export replaces the last one, and a refused tariff leaves the last one in place. The review list can be exported despite gaps and overlaps, and names them.
 - The tariff shows no commissions or payment counts.
-- A failed save is shown and tried again. If the table still can't be saved at the end, as when another editor has changed the file, it's printed and the exit code is 1.
+- A failed save is shown and tried again. An edited table is saved once more at the end, in case its file has gone. If that fails, as when another editor has changed the file since, the table is printed and the exit code is 1, unless a signal ended the run.
 - Undo goes back as far as the start of the run.

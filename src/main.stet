@@ -121,7 +121,7 @@ fn save_or_print(folder: Path, edit state: State) -> Bool {
   // An earlier save doesn't count, since anything may have happened to the file after it.
   claim if old state.is_edited() { TableFile.save returned _ or Console.print called }
 
-  if not state.is_saved() { state.save(folder) }
+  if state.is_edited() or not state.is_saved() { state.save(folder) }
   reason = state.app.save_failure else return true
   Console.print(json.pretty(json.encode(state.app.review.pricing)))
   io.print_error("feebands: can't save the table, so it's printed above: {reason}")

@@ -204,3 +204,15 @@ test "edits that are removed after they were saved are saved again at the end" {
 
   expect code == 0 and saved_start() == 2
 }
+
+test "someone who only looked at the table quits cleanly, whatever has become of the file" {
+  run_as_written()
+  TableFile.new().save("fees", pricing.sample())
+  Stdin.after(2s, "q")
+  code = main_beside(() => {
+    _ = tasks.sleep(1s)
+    io.save("fees/table.json", "their work")
+  })
+
+  expect code == 0 and io.read_text("fees/table.json") == "their work"
+}
