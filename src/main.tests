@@ -216,3 +216,10 @@ test "someone who only looked at the table quits cleanly, whatever has become of
 
   expect code == 0 and io.read_text("fees/table.json") == "their work"
 }
+
+test "Esc drops a value even if the next key arrives with it" {
+  run_as_written()
+  Stdin.after(1s, "7\x1b{each("\x1b[B", "\r", "\t", "1\r")}")
+  Stdin.after(2s, "\x03")
+  expect main() == 130 and saved_start() == 1
+}
