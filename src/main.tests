@@ -4,6 +4,7 @@ import system { FakeDisk, FakeEnv, FakeLog, FakeStdin, FakeStdout }
 import tasks
 import unix { FakeTerminal }
 import ./findings
+import ./model
 import ./money
 import ./review { Review }
 import ./tariff
@@ -222,4 +223,33 @@ test "Esc drops a value even if the next key arrives with it" {
   Stdin.after(1s, "7\x1b{each("\x1b[B", "\r", "\t", "1\r")}")
   Stdin.after(2s, "\x03")
   expect main() == 130 and saved_start() == 1
+}
+
+table Keystroke | bytes: Str {
+  digit         | "7"
+  point         | "."
+  enter         | "\r"
+  escape        | "\x1b"
+  backspace     | "\x7f"
+  tab           | "\t"
+  down          | "\x1b[B"
+  right         | "\x1b[C"
+  add           | "a"
+  delete        | "d"
+  undo          | "u"
+}
+
+// Returns the table that's saved after these keys, which arrive `pause` apart.
+fn table_after(keys: [Keystroke], pause: Duration) -> Pricing? {
+  io.make_folders("fees")
+  io.save("fees/table.json", json.encode(model.awkward_table()))
+  for at, key in keys { Stdin.after(1s + pause * at, key.bytes) }
+  Stdin.after(2s + pause * keys.size, "\x03")
+  expect main() == 130
+  TableFile.new().load("fees")
+}
+
+test "keys do the same whether they arrive together or one by one" (keys: [Keystroke; 20]) {
+  run_as_written()
+  expect table_after(keys, 0s) == table_after(keys, 1s)
 }
