@@ -85,7 +85,8 @@ fn handle_files(folder: Path, edit state: State) {
 
 // Takes over the terminal, runs the view until it ends, and then puts the terminal back.
 fn run_on_screen(folder: Path, edit state: State) -> ui.Ending {
-  options = ui.Options { theme: view.theme, uses_mouse: false }
+  // Keys queue up while a change is checked, and Esc mustn't merge with the one behind it.
+  options = ui.Options { theme: view.theme, uses_mouse: false, uses_alt: false }
   (ending, received) = terminal.full_screen(time_to_stop, screen => with ScreenIo = screen.io() {
     ui.run(edit state, options, (edit draft, edit provider) => with ui.View = edit provider {
       view.show(edit draft.app)
