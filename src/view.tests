@@ -81,6 +81,16 @@ test "a value can be pasted into a cell that's being edited" {
   expect cursor_after("\t{right}\x7f\x1b[200~ 1,250\n\x1b[201~\r") == "1,250"
 }
 
+test "a value that starts with a comma or a minus is refused" {
+  typed = each(",5", "-2")
+  screen = screen_of(sample(), "{right}{right}{typed}\r")
+  expect screen.contains("Band 1, Flat: {typed}_") and screen.contains("Type cedis from 0")
+}
+
+test "a paste starts a new value" {
+  expect cursor_after("{right}{right}\x1b[200~3.25\x1b[201~\r") == "3.25"
+}
+
 test "Esc drops what was typed" {
   expect screen_of(sample(), "25\x1b") == screen_of(sample(), "")
 }
