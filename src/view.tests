@@ -91,6 +91,15 @@ test "a paste starts a new value" {
   expect cursor_after("{right}{right}\x1b[200~3.25\x1b[201~\r") == "3.25"
 }
 
+test "a value has the same effect with or without Backspace first" (choices: [u8; 3]) {
+  symbols = "015.,-+−–'(=/%₵".char_list()
+  var typed = ""
+  for choice in choices { typed.push_char(symbols[choice % symbols.size]) }
+  keys = each("{typed}5\r", "\x1b[200~{typed}\x1b[201~5\r")
+  expect screen_of(model.awkward_table(), "{right}{right}{keys}")
+    == screen_of(model.awkward_table(), "{right}{right}\x7f{keys}")
+}
+
 test "Esc drops what was typed" {
   expect screen_of(sample(), "25\x1b") == screen_of(sample(), "")
 }
