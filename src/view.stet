@@ -1,4 +1,5 @@
 // What the screen shows, and what each key does.
+import unicode
 import extra/term_ui as ui
 import extra/tui { Run, Style }
 import ./app { App, Draft }
@@ -46,16 +47,20 @@ pub fn show(edit app: App) {
   if app.split_row is some(row) { splits_dialog(edit app, row) }
 }
 
+// Letters are commands. Any symbol starts a value, so that ,5 is refused and not taken for 5.
 fn start_draft_on_key(edit app: App, cell: Cell) {
-  for char in "0123456789.".chars {
-    if ui.is_pressed(:char(char)) { app.draft = Draft { cell, text: "{char}" } }
-  }
+  ui.on_event(event => {
+    text: Text = match event {
+      :key(:char(char), :plain) if not unicode.is_letter(char) and char != ' ' => "{char}"
+      :paste(pasted) => pasted.trim()
+      :key(:enter, :plain) => cell.text(app.review.pricing)
+      :key(:backspace | :delete, :plain) => ""
+      else => return false
+    }
 
-  if ui.is_pressed(:enter) {
-    app.draft = Draft { cell, text: cell.text(app.review.pricing) }
-  }
-
-  if ui.is_pressed(:backspace) or ui.is_pressed(:delete) { app.draft = Draft { cell, text: "" } }
+    app.draft = Draft { cell, text }
+    true
+  })
 }
 
 // Returns true if a draft took the event. As in a spreadsheet, moving away accepts the draft.

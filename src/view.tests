@@ -100,6 +100,10 @@ test "a value has the same effect with or without Backspace first" (choices: [u8
     == screen_of(model.awkward_table(), "{right}{right}\x7f{keys}")
 }
 
+test "a stray letter or space starts no value, and nor does a paste into the list of splits" {
+  expect screen_of(sample(), each("x", " ", "s\x1b[200~5\x1b[201~s")) == screen_of(sample(), "")
+}
+
 test "Esc drops what was typed" {
   expect screen_of(sample(), "25\x1b") == screen_of(sample(), "")
 }
