@@ -27,6 +27,8 @@ pub fn TableFile.load(edit self, folder: Path) -> Pricing? {
 
 // Fails, and leaves the file alone, if it holds somebody else's work.
 pub fn TableFile.save(edit self, folder: Path, pricing: Pricing) {
+  claim succeeds == (io.update returned _)
+
   contents = "{json.pretty(json.encode(pricing))}\n".into_bytes()
   io.make_folders(folder)
   io.update("{folder}/table.json", current => {
