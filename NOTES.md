@@ -1,10 +1,12 @@
 # Notes
 
 ## Open questions
-- **What makes a band "easily avoided"?** The spec doesn't say. Here, some checked amount in it can be sent in two or three payments for a saving of at least a sum that staff set, GHS 0.50 at first. Smaller savings and longer splits are still listed on the screen, but don't flag a band.
-- **May a piece of a split have pesewas?** The spec checks whole-cedi amounts, so the pieces are whole cedis too. A saving that needs other pieces, such as 201 sent as 100.50 twice, isn't found.
+- **What makes a band "easily avoided"?** The spec doesn't say. Here, some checked amount in it can be sent in two or three payments for a saving of at least a sum that staff set, GHS 0.50 at first. Smaller savings and longer splits are still listed on the screen, but don't flag a band. So with a fee of 1.00 up to 100 and 1.15% above, the review list names no band, though 2,000 sent as 20×100 saves 3.00.
+- **May a piece of a split have pesewas?** The spec checks whole-cedi amounts, so the pieces are whole cedis too. A saving that needs other pieces isn't found, which matters if bands end in .99. With a fee of 1.00 up to 99.99 and 1.26% from 100 to 199.99, the review list names no band, though 199 sent as 99.50 twice saves 0.51.
 - **How is half a pesewa rounded?** Up, in fees and in commissions.
 - **Does a cap cover the flat charge?** Yes, it limits the whole fee. It doesn't limit the agent's commission.
+- **May an editor export after someone else has changed the table?** Here it may, and it exports what's on its own screen. So one that was left open can replace a colleague's newer tariff with the old fees, with no warning. It could refuse, but then edits that can't be saved couldn't be exported either.
+- **Will another program, such as a sync tool, write table.json while it's being edited?** That's assumed to be rare. Its write is lost if it comes in the instant before a save, despite rule 7. Saving each version under a new name would avoid that.
 
 ## Rules that must always hold
 1. A tariff is exported only if every permitted amount, to the pesewa, is in exactly one band.
@@ -24,6 +26,8 @@
 - A commission that equals the fee isn't a loss.
 - Sums go up to 1,000,000.00, counts to a billion and rates to 100%. Sums and rates have two decimals, and a value with more is refused, not rounded.
 - A typed comma has to separate thousands, in a number with no sign. So 1,5 and 0,500 are refused, as is a typed 1.500.
+- A number may have an exponent, as in a spreadsheet, so 1e3 is 1,000.
+- Alt and a letter acts as Esc and then that letter.
 - Bands are kept in order of their lowest amounts, and can't end before they start.
 - A new band fills the lowest gap, or else takes the upper half of the selected band. It starts with the selected band's charges.
 - An export replaces the last one, and a refused tariff leaves the last one in place. The review list can be exported despite gaps and overlaps, and names them.

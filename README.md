@@ -11,7 +11,7 @@ A full-screen terminal editor for a mobile wallet's fee table, in Ghana cedis. A
     stet build -o tmp/feebands
     tmp/feebands tmp/fees
 
-The argument is a folder. The table is saved there as table.json whenever it changes, and a new folder starts with a made-up sample. The screen needs 80 columns by 24 rows, and more for very large numbers.
+The argument is a folder. The table is saved there as table.json whenever it changes, and a new folder starts with a made-up sample. The screen needs 80 columns by 24 rows. Large figures, such as bands that reach 1,000,000, need more, or a band's last columns are cut off.
 
 | Key | What it does |
 |-|-|
@@ -61,15 +61,16 @@ Writing a sum or a rate in digits, lining up the columns, and the lines above an
 
 **Files**
 - Both exports are made from the table that's being edited, saved or not. An export or a save counts as done exactly when its write succeeded.
+- The editor's closing step saves an edited table once more, or else prints it.
 - Only loading, saving and the two exports touch files.
 
-Which path is written, and leaving someone else's file alone, are only tested.
+These are only tested: which path is written, the text that's saved or printed, leaving someone else's file alone, and that quitting, Ctrl-C and SIGTERM reach the closing step.
 
 ## What's only tested
 
 - **What people read.** On generated tables of up to about 25 cedis, tests read the screen and both exports back, and check their figures against a slow, plain model, src/model.tests. Larger figures, the wording of gaps and overlaps, and the fit at 80 columns have examples.
 - **Ties.** Between splits, one goes to the fewest payments. Between a band's easy splits, it goes to the lowest amount.
-- **Editing.** Generated edits, undos and redos are compared with a plain list of tables. Keys, typed values, and adding and joining bands have examples.
+- **Editing.** Generated edits, undos and redos are compared with a plain list of tables. Generated keys have to do the same whether they arrive together or one by one. What each key does, typed values, and adding and joining bands have examples.
 - **Saving.** Tests try a failing disk and a power cut at each step, two editors at once, signals, retries, and printing a table that can't be saved. Two editors take turns, but another program's write in the instant before a save can be lost.
 
 The ranges of values are checked at run time, as they're typed or loaded.
