@@ -1,12 +1,7 @@
 # Notes
 
 ## Open questions
-- **What makes a band "easily avoided"?** The spec doesn't say. Here, some checked amount in it can be sent in two or three payments for a saving of at least a sum that staff set, GHS 0.50 at first. Smaller savings and longer splits are still listed on the screen, but don't flag a band. So with a fee of 1.00 up to 100 and 1.15% above, the review list names no band, though 2,000 sent as 20×100 saves 3.00.
-- **May a piece of a split have pesewas?** The spec checks whole-cedi amounts, so the pieces are whole cedis too. A saving that needs other pieces isn't found, which matters if bands end in .99. With a fee of 1.00 up to 99.99 and 1.26% from 100 to 199.99, the review list names no band, though 199 sent as 99.50 twice saves 0.51.
-- **How is half a pesewa rounded?** Up, in fees and in commissions.
-- **Does a cap cover the flat charge?** Yes, it limits the whole fee. It doesn't limit the agent's commission.
 - **May an editor export after someone else has changed the table?** Here it may, and it exports what's on its own screen. So one that was left open can replace a colleague's newer tariff with the old fees, with no warning. It could refuse, but then edits that can't be saved couldn't be exported either.
-- **Will another program, such as a sync tool, write table.json while it's being edited?** That's assumed to be rare. Its write is lost if it comes in the instant before a save, despite rule 7. Saving each version under a new name would avoid that.
 
 ## Rules that must always hold
 1. A tariff is exported only if every permitted amount, to the pesewa, is in exactly one band.
@@ -15,7 +10,7 @@
 4. A fee is a whole number of pesewas, and is never above its band's cap.
 5. A band is called loss-making exactly when the agent gets more than the fee on some permitted amount in it.
 6. Revenue and findings are always those of the table on the screen.
-7. My edits aren't lost without my being told, and a file that can't be read, or that someone else has changed, isn't overwritten.
+7. My edits aren't lost without my being told, and a file that can't be read, or that someone else has changed, isn't overwritten. The one limit is that another program's write in the instant before a save may be lost.
 
 ## Other rules
 - A band includes both its ends, and amounts go by pesewas, so 1 to 50 and 51 to 100 leave a gap.
@@ -23,14 +18,19 @@
 - An amount in a gap or an overlap has no fee. It isn't checked for splits or used as a piece, and its typical payments are left out of revenue, with a warning.
 - Typical payments belong to amounts and not to bands. Revenue assumes that nobody splits one. The figure in brackets is the change in net revenue since the table was opened.
 - A fee is paid on top of the amount, so the pieces of a split add up to the whole amount.
+- Half a pesewa rounds up, in fees and in commissions.
+- A cap limits the whole fee, flat charge included, and not the commission.
+- The pieces of a split are whole cedis.
+- A band is easily avoided if two or three payments save at least the Easy saving on some checked amount in it. Longer splits are only listed.
 - A commission that equals the fee isn't a loss.
 - Sums go up to 1,000,000.00, counts to a billion and rates to 100%. Sums and rates have two decimals, and a value with more is refused, not rounded.
 - A typed comma has to separate thousands, in a number with no sign. So 1,5 and 0,500 are refused, as is a typed 1.500.
 - A number may have an exponent, as in a spreadsheet, so 1e3 is 1,000.
+- Any symbol starts a value, so a stray one needs Esc.
 - Alt and a letter acts as Esc and then that letter.
 - Bands are kept in order of their lowest amounts, and can't end before they start.
 - A new band fills the lowest gap, or else takes the upper half of the selected band. It starts with the selected band's charges.
 - An export replaces the last one, and a refused tariff leaves the last one in place. The review list can be exported despite gaps and overlaps, and names them.
 - The tariff shows no commissions or payment counts.
-- A failed save is shown and tried again. An edited table is saved once more at the end, in case its file has gone. If that fails, as when another editor has changed the file since, the table is printed and the exit code is 1, unless a signal ended the run.
+- A failed save is shown and tried again. An edited table is saved once more at the end, in case its file has gone. If that fails, as when another editor has changed the file since, the table is printed and the exit code is 1, unless a signal ended the run. That holds even if the other editor carried on from my saved table.
 - Undo goes back as far as the start of the run.

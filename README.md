@@ -33,6 +33,8 @@ A fee is the band's flat charge plus its rate of the amount, up to its cap. A co
 
 Splits are checked up to 2,000 cedis at first, and you can raise that to 10,000, where a change takes about half a second. A band above the limit isn't flagged for them.
 
+**Pieces are whole cedis, so a saving that needs pesewas in its pieces isn't found.** That can happen when bands end in .99. With a fee of 1.00 up to 99.99 and 1.26% from 100 to 199.99, no band is called easily avoided, though 199 sent as 99.50 twice saves 0.51.
+
 ## What's proved
 
 These hold for every table. They cover the calls that return, so they don't rule out a crash.
