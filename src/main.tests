@@ -6,6 +6,7 @@ import unix { FakeTerminal }
 import ./findings
 import ./model
 import ./money
+import ./reader
 import ./review { Review }
 import ./tariff
 
@@ -170,6 +171,118 @@ test "if someone else changes the file, theirs is kept, and mine is printed and 
   expect Stdout.out.contains("Not saved: something else has changed table.json")
   expect Stdout.out.contains(`"flat": 0.77`)
   expect io.read_text("fees/tariff.txt").contains("50.00  0.77")
+}
+
+// An editor with no terminal, so that a test can have several. Its clock moves only in `wait`.
+type Editor { state: State, session: ui.Session }
+
+fn Editor.new() -> Editor {
+  var editor = Editor { state: open("fees"), session: ui.Session.new((80, 24), view.theme) }
+  _ = editor.press("")
+  editor
+}
+
+// Returns the screen after these keys, with one space between words.
+fn Editor.press(edit self, keys: Str) -> Text {
+  @session.send_keys(keys, uses_alt: false)
+  edit state = @state
+  frame = @session.render((edit provider) => with ui.View = edit provider {
+    view.show(edit state.app)
+    handle_files("fees", edit state)
+  })
+
+  reader.squeezed(frame.text())
+}
+
+// Returns the screen once there's been time to save.
+fn Editor.wait(edit self) -> Text {
+  @session.advance(save_interval)
+  @press("")
+}
+
+const stale = "Not exported: something else has changed table.json. Quit and open it again."
+
+// The keys that set band 2's Flat to 0.75, from the first cell.
+const raise_fee = "\x1b[B\x1b[C\x1b[C0.75\r"
+
+// A second editor raises that fee, exports and quits. Returns the files that it leaves.
+fn colleague_raises_fee() -> Map<Text, List<u8>> {
+  var colleague = Editor()
+  _ = colleague.press("{raise_fee}tr")
+  expect save_or_print("fees", edit colleague.state)
+  expect io.read_text("fees/tariff.txt").contains("0.75 + 1% of the amount")
+  Fs.files
+}
+
+// Runs the editor, in which the colleague's change comes after a second. Returns the exit code.
+fn main_beside_colleague() -> u8 {
+  (code, theirs) = tasks.all(
+    () => main(),
+    () => {
+      _ = tasks.sleep(1s)
+      colleague_raises_fee()
+    },
+  )
+
+  expect Fs.files == theirs
+  code
+}
+
+test "an editor that was left open doesn't export over a colleague's newer fees" {
+  run_as_written()
+  Stdin.after(2s, each("t", "r", "tr"))
+  Stdin.after(3s, "q")
+  expect main_beside_colleague() == 0 and Stdout.out.contains(stale)
+  var reopened = Editor()
+  expect reopened.press("").contains("2 50.01 250.00 0.75")
+  expect reopened.press("t").contains("Exported fees/tariff.txt")
+  expect reopened.press("r").contains("Exported fees/review.txt")
+}
+
+test "a colleague's change is the reason that's given, even if my table has a gap" {
+  run_as_written()
+  Stdin.after(2s, "\x1b[C40\r")
+  Stdin.after(3s, each("t", "r", "tr"))
+  Stdin.after(4s, "q")
+  expect main_beside_colleague() == 1 and Stdout.out.contains(`"to": 40.00`)
+  expect Stdout.out.contains("Not saved") and Stdout.out.contains(stale)
+  expect not Stdout.out.contains("The tariff wasn't exported")
+}
+
+test "nothing is exported while table.json is there and can't be read" {
+  run_as_written()
+  var editor = Editor()
+  _ = editor.wait()
+  Fs.denied = ["fees/table.json"]
+  expect editor.press(each("t", "r")).contains("Not exported: table.json can't be read")
+  expect Fs.files.keys() == ["fees/table.json"]
+}
+
+test "an edit that isn't saved yet is exported, and so is a table whose file has gone" {
+  run_as_written()
+  var editor = Editor()
+  _ = editor.wait()
+  expect editor.press("{raise_fee}t").contains("Exported fees/tariff.txt")
+  expect io.read_text("fees/tariff.txt").contains("0.75 + 1% of the amount")
+  expect not io.read_text("fees/table.json").contains("0.75")
+  _ = editor.wait()
+  expect io.read_text("fees/table.json").contains("0.75")
+  io.remove("fees/table.json")
+  expect editor.press("t").contains("Exported fees/tariff.txt")
+  expect editor.press("r").contains("Exported fees/review.txt")
+}
+
+test "a save that failed, at whichever step, doesn't stop an export" {
+  run_as_written()
+  var editor = Editor()
+  _ = editor.wait()
+  _ = editor.press(raise_fee)
+  step = each(0..12)
+  Fs.failing_changes = [step]
+  screen = editor.wait()
+  if step == 0 { expect screen.contains("Not saved") }
+  Fs.failing_changes = []
+  expect editor.press(each("t", "r")).contains("Exported")
 }
 
 test "a file that can't be read isn't taken for a new folder" {
