@@ -285,6 +285,77 @@ test "a save that failed, at whichever step, doesn't stop an export" {
   expect editor.press(each("t", "r")).contains("Exported")
 }
 
+table Export | key: Str | path: Str {
+  tariff     | "t"      | "fees/tariff.txt"
+  review     | "r"      | "fees/review.txt"
+}
+
+type Who = Int where 0 <= it <= 1
+
+type Event =
+  | change_fee(Who)
+  | change_fee_and_save(Who)
+  | save(Who)
+  | save_on_full_disk(Who)
+  | reopen(Who)
+  | export(Who, Export)
+  | export_while_unreadable(Who, Export)
+  | remove_table
+  | replace_table
+
+fn table_on_disk() -> List<u8>? { Fs.files.get("fees/table.json") }
+
+// `seen` is what table.json held when this editor last read or saved it.
+fn Editor.expect_export(edit self, export: Export, seen: List<u8>?) {
+  (before, on_disk) = (Fs.files, table_on_disk())
+  screen = @press(export.key)
+  if not Fs.denied.is_empty() {
+    expect screen.contains("Not exported: table.json can't be read") and Fs.files == before
+  } else if on_disk is not none and on_disk != seen {
+    expect screen.contains(stale) and Fs.files == before
+  } else {
+    review = @state.app.review
+    text = if export is :tariff { tariff.text(review.pricing) } else { findings.report(review) }
+    expect screen.contains("Exported") and Fs.files[export.path] == text
+  }
+}
+
+test "whatever two editors do, one exports unless the file isn't as it last saw it" (
+  events: [Event; 12],
+) {
+  run_as_written()
+  TableFile.new().save("fees", model.awkward_table())
+  var editors = [Editor(), Editor()], seen = [table_on_disk(), table_on_disk()]
+  for at, event in events {
+    if event is :change_fee(who) | :change_fee_and_save(who) {
+      _ = editors[who].press("\x1b[C\x1b[C{at + 1}\r\x1b[D\x1b[D")
+    }
+
+    before = table_on_disk()
+    if event is :reopen(who) { editors[who] = Editor() }
+    match event {
+      :change_fee(_) => {}
+      :change_fee_and_save(who) | :save(who) | :reopen(who) => {
+        _ = editors[who].wait()
+        if event is :reopen(_) or table_on_disk() != before { seen[who] = table_on_disk() }
+      }
+      :save_on_full_disk(who) => {
+        Fs.free_bytes = 0
+        _ = editors[who].wait()
+        Fs.free_bytes = 1_000_000
+      }
+      :export(who, export) => editors[who].expect_export(export, seen[who])
+      :export_while_unreadable(who, export) => {
+        if before is not none { Fs.denied = ["fees/table.json"] }
+        editors[who].expect_export(export, seen[who])
+        Fs.denied = []
+      }
+      :remove_table => io.remove("fees/table.json")
+      :replace_table => io.save("fees/table.json", json.encode(model.awkward_table()))
+    }
+  }
+}
+
 test "a file that can't be read isn't taken for a new folder" {
   run_as_written()
   Fs.files["fees/table.json"] = copy "their work".bytes
