@@ -1,8 +1,5 @@
 # Notes
 
-## Open questions
-- **May an editor export after someone else has changed the table?** Here it may, and it exports what's on its own screen. So one that was left open can replace a colleague's newer tariff with the old fees, with no warning. It could refuse, but then edits that can't be saved couldn't be exported either.
-
 ## Rules that must always hold
 1. A tariff is exported only if every permitted amount, to the pesewa, is in exactly one band.
 2. Each reported split adds up to the original amount, and really costs less after rounding.
@@ -11,6 +8,7 @@
 5. A band is called loss-making exactly when the agent gets more than the fee on some permitted amount in it.
 6. Revenue and findings are always those of the table on the screen.
 7. My edits aren't lost without my being told, and a file that can't be read, or that someone else has changed, isn't overwritten. The one limit is that another program's write in the instant before a save may be lost.
+8. An editor that can see that someone else has changed the table replaces neither export.
 
 ## Other rules
 - A band includes both its ends, and amounts go by pesewas, so 1 to 50 and 51 to 100 leave a gap.
@@ -30,7 +28,8 @@
 - Alt and a letter acts as Esc and then that letter.
 - Bands are kept in order of their lowest amounts, and can't end before they start.
 - A new band fills the lowest gap, or else takes the upper half of the selected band. It starts with the selected band's charges.
-- An export replaces the last one, and a refused tariff leaves the last one in place. The review list can be exported despite gaps and overlaps, and names them.
+- A changed or unreadable table.json is the reason given for refusing an export, ahead of a gap or an overlap. Any change to its bytes counts, whether or not I've edited.
+- An export replaces the last one, and a refused one leaves the last one in place. The review list can be exported despite gaps and overlaps, and names them.
 - The tariff shows no commissions or payment counts.
 - A failed save is shown and tried again. An edited table is saved once more at the end, in case its file has gone. If that fails, as when another editor has changed the file since, the table is printed and the exit code is 1, unless a signal ended the run. That holds even if the other editor carried on from my saved table.
 - Undo goes back as far as the start of the run.

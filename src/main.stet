@@ -14,7 +14,7 @@ import ./pricing { Pricing }
 import ./table_file { TableFile }
 import ./view
 
-// There's no way around the checks on a tariff, or on replacing the table's file.
+// There's no way around the checks on an export, or on replacing the table's file.
 claim never uses files except [
   exports.write_tariff,
   exports.write_review,
@@ -69,17 +69,23 @@ fn State.save(edit self, folder: Path) {
 // These handlers are here so that the view needs no files.
 fn handle_files(folder: Path, edit state: State) {
   // What's exported is the table on the screen, whether or not that's been saved.
-  claim before exports.write_tariff(_, exported) { exported == old state.app.review.pricing }
-  claim before exports.write_review(_, exported) {
-    exported.pricing == old state.app.review.pricing
+  claim before exports.write_tariff(into, file, exported) {
+    into == folder and file == old state.file and exported == old state.app.review.pricing
+  }
+
+  claim before exports.write_review(into, file, exported) {
+    into == folder and file == old state.file and exported.pricing == old state.app.review.pricing
   }
 
   edit app = state.app
   if ui.is_pressed(:char('t')) {
-    app.notice = exports.write_tariff(folder, app.review.pricing)
+    app.notice = exports.write_tariff(folder, state.file, app.review.pricing)
   }
 
-  if ui.is_pressed(:char('r')) { app.notice = exports.write_review(folder, app.review) }
+  if ui.is_pressed(:char('r')) {
+    app.notice = exports.write_review(folder, state.file, app.review)
+  }
+
   if not state.is_saved() and ui.every("save", save_interval) { state.save(folder) }
 }
 

@@ -158,7 +158,7 @@ test "an undo is saved, at whichever step the save before it failed" {
   expect save_or_print("fees", edit state) and saved_start() == 1
 }
 
-test "if someone else changes the file, theirs is kept, and mine is printed and exported" {
+test "if someone else changes the file, theirs is kept, and mine is printed but not exported" {
   run_as_written()
   Stdin.after(2s, "\x1b[C\x1b[C.77\r")
   Stdin.after(3s, "tq")
@@ -170,7 +170,7 @@ test "if someone else changes the file, theirs is kept, and mine is printed and 
   expect code == 1 and io.read_text("fees/table.json") == "their work"
   expect Stdout.out.contains("Not saved: something else has changed table.json")
   expect Stdout.out.contains(`"flat": 0.77`)
-  expect io.read_text("fees/tariff.txt").contains("50.00  0.77")
+  expect not io.exists("fees/tariff.txt")
 }
 
 // An editor with no terminal, so that a test can have several. Its clock moves only in `wait`.

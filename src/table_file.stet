@@ -25,6 +25,19 @@ pub fn TableFile.load(edit self, folder: Path) -> Pricing? {
   pricing
 }
 
+// Fails if the file holds somebody else's work, or is there and can't be read.
+pub fn TableFile.check_unchanged(self, folder: Path) {
+  claim succeeds
+    == (io.read failed io.Error { reason: :missing, .. }
+      or any io.read(_, _) returned contents { @known.has(contents) })
+  claim never uses files except [io.read]
+
+  contents = io.read("{folder}/table.json") catch io.Error { reason: :missing, .. } { return }
+  if not @is_ours(contents) { fail ChangedElsewhere {} }
+}
+
+fn TableFile.is_ours(self, contents: [u8]) -> Bool { @known.any(ours => ours == contents) }
+
 // Fails, and leaves the file alone, if it holds somebody else's work.
 pub fn TableFile.save(edit self, folder: Path, pricing: Pricing) {
   claim succeeds == (io.update returned _)
@@ -32,7 +45,7 @@ pub fn TableFile.save(edit self, folder: Path, pricing: Pricing) {
   contents = "{json.pretty(json.encode(pricing))}\n".into_bytes()
   io.make_folders(folder)
   io.update("{folder}/table.json", current => {
-    if current is some(bytes) and not @known.any(ours => ours == bytes) { fail ChangedElsewhere {} }
+    if current is some(bytes) and not @is_ours(bytes) { fail ChangedElsewhere {} }
     @known.push_unique(contents)
     contents
   })
