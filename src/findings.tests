@@ -42,6 +42,27 @@ test "a sound table says that nothing was found" {
     and text.ends_with("up to 500 that are cheaper in pieces: 0.\n")
 }
 
+test "the list names a band until the check's limit reaches its end" {
+  var pricing = model.steep_table()
+  expect report(Review(pricing)).contains("None found.")
+  expect report(Review(pricing)).lines().last()
+    == "Whole-cedi amounts up to 2,000 that are cheaper in pieces: 0. "
+      + "Larger amounts aren't checked, in band 2."
+
+  pricing.limits.check_up_to = 2_001
+  text = report(Review(pricing))
+  expect text.contains("Easily avoided  Band 2") and text.contains("which saves 20.00.")
+  expect text.ends_with("Larger amounts aren't checked, in band 2.\n")
+  pricing.limits.check_up_to = 5_000
+  expect not report(Review(pricing)).contains("Larger amounts")
+}
+
+test "no band is named if the larger amounts are in a gap" {
+  var pricing = model.steep_table()
+  pricing.bands[1].to = 2_000.99
+  expect report(Review(pricing)).ends_with("pieces: 0. Larger amounts aren't checked.\n")
+}
+
 test "pieces are listed from the largest" {
   split = Review(sample()).splits.first_where(each => each.cedis == 520) else panic("it's there")
   expect pieces(split.cheapest) == "500 + 20"

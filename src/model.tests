@@ -174,6 +174,15 @@ pub fn awkward_table() -> Pricing {
   }
 }
 
+// Nothing is wrong up to the check's limit, but 2,001 in two payments saves 20.00.
+pub fn steep_table() -> Pricing {
+  Pricing {
+    limits: Limits { smallest: 1, largest: 5_000, check_up_to: 2_000, easy_saving: 0.5 },
+    bands: [Band { from: 1, to: 2_000, flat: 5 }, Band { from: 2_000.01, to: 5_000, flat: 30 }],
+    payments: [],
+  }
+}
+
 test "the small tables often have each case that the tests rely on" {
   tables = List.filled_by(100, seed => small_table(seed))
   expect 30 <= tables.count(pricing => is_covered(pricing)) <= 80

@@ -219,6 +219,48 @@ test "a band that loses money and is easily avoided has both flags" {
   )
 }
 
+// What each band shows between its Agent % and its Net.
+fn flags_on(screen: Str) -> List<Text> {
+  rows = screen.lines().filter_map(line => blanks(squeezed(line), "_ _ _ _ _% _ _ _% _"))
+  rows.map(cells => Text(if cells[8].cut_last(' ') is (flags, some(_)) { flags } else { "" }))
+}
+
+// The findings pane's words, as one line.
+fn findings_on(screen: Str) -> Text {
+  squeezed(screen.lines().filter_map(line => line.cut_text("││").1).join(" "))
+}
+
+test "a band above the check's limit is unchecked, unless something was found in it" {
+  var pricing = model.steep_table()
+  screen = screen_of(pricing, "")
+  expect flags_on(screen) == ["", "unchecked"] and screen.contains("Findings: 0 ")
+  pricing.limits.check_up_to = 2_001
+  expect flags_on(screen_of(pricing, "")) == ["", "easy"]
+  expect findings_on(screen_of(pricing, "")).ends_with("aren't checked, in band 2.")
+}
+
+test "a band is unchecked only if it holds a permitted whole cedi above the limit" {
+  var pricing = model.steep_table()
+  pricing.limits.largest = 2_000.99
+  expect flags_on(screen_of(pricing, "")) == ["", ""]
+  expect not findings_on(screen_of(pricing, "")).contains("Larger amounts")
+  pricing.limits.largest = 2_001
+  expect flags_on(screen_of(pricing, "")) == ["", "unchecked"]
+}
+
+test "the flags and the bands that are named follow the check's limit" {
+  lowered = "{back_tab}{right}{right}400\r"
+  sentence = "Larger amounts aren't checked, in bands 3, 4, 5."
+  screen = screen_of(sample(), lowered)
+  expect flags_on(screen) == ["", "loss", "unchecked", "unchecked", "unchecked"]
+  expect screen.contains("Findings: 1 ") and findings_on(screen).ends_with(sentence)
+  expect squeezed(screen_of(sample(), "{lowered}s")).contains(sentence)
+
+  restored = screen_of(sample(), "{lowered}2000\r")
+  expect flags_on(restored) == ["", "loss", "", "easy", "unchecked"]
+  expect findings_on(restored).ends_with("Larger amounts aren't checked, in band 5.")
+}
+
 test "the list of splits gives each way its own saving" {
   expect has_row(screen_of(model.awkward_table(), "s"), "6 2.90 6×1 2.84 3×2 2.60")
 }
