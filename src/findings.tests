@@ -136,6 +136,27 @@ test "the exported list has each easily avoided band, and its pieces save what i
   }
 }
 
+test "the list names each band that holds a permitted whole cedi above the limit" (seed: Int) {
+  pricing = model.small_table(seed)
+  var numbers = List<Text>()
+  for at, band in pricing.bands {
+    if model.whole_cedis(pricing, band).any(cedis => cedis > pricing.limits.check_up_to) {
+      numbers.push("{at + 1}")
+    }
+  }
+
+  (_, some(ending)) = report(Review(pricing)).cut_text(" Larger amounts aren't checked") else {
+    expect numbers.is_empty()
+    return
+  }
+
+  expect ending == match numbers {
+    [] => ".\n"
+    [number] => ", in band {number}.\n"
+    else => ", in bands {numbers.join(", ")}.\n"
+  }
+}
+
 test "the list says how far it looked, and for what saving" (seed: Int) {
   pricing = model.small_table(seed)
   (text, limits) = (report(Review(pricing)), pricing.limits)
@@ -143,7 +164,7 @@ test "the list says how far it looked, and for what saving" (seed: Int) {
   expect text.contains(
     "up to {min(whole_cedis, limits.check_up_to)} that are cheaper in pieces: {count}."
   )
-  expect text.contains("Larger amounts aren't checked.") == (whole_cedis > limits.check_up_to)
+  expect text.contains("Larger amounts aren't checked") == (whole_cedis > limits.check_up_to)
   expect text.contains(
     "save {if limits.easy_saving == 0 { "0.01" } else { limits.easy_saving.text() }} or more"
   )

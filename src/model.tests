@@ -109,6 +109,18 @@ pub fn easiest(pricing: Pricing, found: [Saving], band: Band) -> Saving? {
   best
 }
 
+// The band's permitted whole-cedi amounts, in cedis.
+pub fn whole_cedis(pricing: Pricing, band: Band) -> List<Int> {
+  List
+    .filled_by(band.to.units / 100 + 1, cedis => cedis)
+    .filter(cedis => is_in(band, cedis * 100) and is_permitted(pricing, cedis * 100))
+}
+
+// An amount in an overlap has no fee for a split to be compared with.
+pub fn is_checked(pricing: Pricing, cedis: Int) -> Bool {
+  cedis <= pricing.limits.check_up_to and fee(pricing, cedis * 100) is not none
+}
+
 // Half are whole cedis, so that edges often meet the amounts that are split.
 fn draw_amount(edit rng: random.Rng, most_cedis: Int) -> Int {
   if rng.chance(0.5) { rng.between(1, most_cedis) * 100 } else { rng.between(1, most_cedis * 100) }

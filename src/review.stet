@@ -100,6 +100,14 @@ spec fn is_review_of(pricing: Pricing, found: [Split], band: Band, verdict: Band
     and revenue.is_total_of_band(verdict.revenue, pricing, band)
 }
 
+// All of the band was checked, and nothing was found.
+pub spec fn has_passed(review: Review, row: Size) -> Bool {
+  row < review.bands.size
+    and splits.is_all_checked(review.pricing, review.pricing.bands[row])
+    and review.bands[row].loss is none
+    and not review.splits.any(split => is_in_band(review.pricing.bands[row], split))
+}
+
 fn review_band(pricing: Pricing, found: [Split], band: Band) -> BandReview {
   claim is_review_of(pricing, found, band, result)
 

@@ -1,5 +1,5 @@
 // Finds the whole-cedi amounts that a customer could send more cheaply in pieces.
-import ./band { Charge }
+import ./band { Band, Charge }
 import ./money { Cedis }
 import ./pricing { Pricing }
 import ./ways { Way }
@@ -38,6 +38,15 @@ fn checked_fees(pricing: Pricing) -> List<Charge?> {
   var fees = List<Charge?>()
   for cedis in 0..last_checked(pricing) + 1 { fees.push(pricing.fee(Cedis(cedis))) }
   fees
+}
+
+// The search for splits tries every permitted whole-cedi amount in the band.
+pub spec fn is_all_checked(pricing: Pricing, band: Band) -> Bool {
+  every cedis: Int {
+    if band.from.units <= cedis * 100 <= band.to.units and pricing.limits.permits(Cedis(cedis)) {
+      cedis <= pricing.limits.check_up_to and pricing.bands_with(Cedis(cedis)) == 1
+    }
+  }
 }
 
 // The pieces add up, each has the fee that the table gives it, and together they cost less.

@@ -247,6 +247,9 @@ fn band_row(app: App, row: Size, focused: Cell?) -> List<Run> {
     and shown.text.starts_with("loss") == (app.review.bands[row].loss is not none)
     and shown.text.ends_with("easy") == (app.review.bands[row].dodge is not none)
 
+  // Only a band that has passed every check is blank, and every such band is.
+  claim result is [.., shown, _] and shown.text.is_empty() == review.has_passed(app.review, row)
+
   verdict = app.review.bands[row]
   flags = match (verdict.loss is not none, verdict.dodge is not none) {
     (true, true) => Run { text: "loss, easy", style: bad }

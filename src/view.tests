@@ -1,5 +1,7 @@
 // A Session runs the view with no terminal.
+import ./band { Band }
 import ./model
+import ./money { Cedis }
 import ./pricing { Pricing, Typical, sample }
 import ./reader { blanks, pesewas, squeezed }
 
@@ -248,6 +250,16 @@ test "a band is unchecked only if it holds a permitted whole cedi above the limi
   expect flags_on(screen_of(pricing, "")) == ["", "unchecked"]
 }
 
+test "a band is unchecked if it holds a whole cedi in an overlap, but isn't named for that" {
+  var pricing = model.steep_table()
+  (pricing.limits.largest, pricing.bands[1].flat) = (2_000.99, 5)
+  pricing.bands[0].to = 2_000.5
+  expect flags_on(screen_of(pricing, "")) == ["", ""]
+  pricing.bands[1].from = 2_000
+  expect flags_on(screen_of(pricing, "")) == ["unchecked", "unchecked"]
+  expect not findings_on(screen_of(pricing, "")).contains("Larger amounts")
+}
+
 test "the flags and the bands that are named follow the check's limit" {
   lowered = "{back_tab}{right}{right}400\r"
   sentence = "Larger amounts aren't checked, in bands 3, 4, 5."
@@ -289,6 +301,8 @@ fn expect_band_row(pricing: Pricing, row: Size, line: Str) {
     flags.push("splits")
   }
 
+  is_checked = model.whole_cedis(pricing, band).all(cedis => model.is_checked(pricing, cedis))
+  if flags.is_empty() and not is_checked { flags.push("unchecked") }
   net = rest.words().last() else panic("{line} has no net revenue")
   (fees, commissions) = model.takings(pricing, band)
   expect rest.trim_suffix(net).trim() == flags.join(", ") and pesewas(net) == fees - commissions
@@ -321,6 +335,24 @@ test "each row on the screen has the model's figures and flags" (seed: Int) {
   }
 
   expect lines[payments + found.size].contains(findings.scope(app.review))
+}
+
+// Most bands that the small tables leave unchecked have another flag, which would hide a mistake.
+test "each row has the model's flags where there's little to be found" (
+  seed: Int,
+  limit: u8,
+  slip: u8,
+) {
+  var pricing = model.small_table(seed)
+  pricing.limits.check_up_to = limit % 12 + 1
+  for edit band in pricing.bands { band = Band { from: band.from, to: band.to, flat: 1 } }
+  pricing.bands[0].to += Cedis.units(slip)
+  var app = App(pricing)
+  lines = large_screen(edit app, "")
+  bands = lines.find_where(line => line.contains("Flags")) else panic("the bands have headings")
+  for row in 0..pricing.bands.size {
+    expect_band_row(app.review.pricing, row, lines[bands + 1 + row])
+  }
 }
 
 test "the revenue on the screen is the sum of the bands', and says what it leaves out" (seed: Int) {
