@@ -1,5 +1,8 @@
 # Notes
 
+## Open questions
+- **Should a band in an overlap show `unchecked`?** A whole-cedi amount in an overlap isn't checked for splits, so by rule 9 the band's Flags can't be blank. Here they show `unchecked`, though the band isn't named after "Larger amounts aren't checked" unless it also goes above the check limit.
+
 ## Rules that must always hold
 1. A tariff is exported only if every permitted amount, to the pesewa, is in exactly one band.
 2. Each reported split adds up to the original amount, and really costs less after rounding.
@@ -9,6 +12,7 @@
 6. Revenue and findings are always those of the table on the screen.
 7. My edits aren't lost without my being told, and a file that can't be read, or that someone else has changed, isn't overwritten. The one limit is that another program's write in the instant before a save may be lost.
 8. An editor that can see that someone else has changed the table replaces neither export.
+9. A band's Flags are blank only if every permitted whole-cedi amount in it was checked, and nothing was found.
 
 ## Other rules
 - A band includes both its ends, and amounts go by pesewas, so 1 to 50 and 51 to 100 leave a gap.
@@ -20,6 +24,7 @@
 - A cap limits the whole fee, flat charge included, and not the commission.
 - The pieces of a split are whole cedis.
 - A band is easily avoided if two or three payments save at least the Easy saving on some checked amount in it. Longer splits are only listed.
+- An unchecked band isn't a finding. If the amounts above the check limit are all in a gap, "Larger amounts aren't checked." names no band.
 - A commission that equals the fee isn't a loss.
 - Sums go up to 1,000,000.00, counts to a billion and rates to 100%. Sums and rates have two decimals, and a value with more is refused, not rounded.
 - A typed comma has to separate thousands, in a number with no sign. So 1,5 and 0,500 are refused, as is a typed 1.500.

@@ -33,7 +33,7 @@ In the sample, band 2 loses money. Press Down, then Right five times, and type `
 
 A fee is the band's flat charge plus its rate of the amount, up to its cap. A commission is the agent's flat sum plus the agent's rate of the amount. A band's flags are `loss`, and `easy` if two or three payments in place of one save at least the "Easy saving". A band with neither has `splits` if some other split saves anything.
 
-Splits are checked up to 2,000 cedis at first, and you can raise that to 10,000, where a change takes about half a second. A band above the limit isn't flagged for them.
+Splits are checked up to 2,000 cedis at first, and you can raise that to 10,000, where a change takes about half a second. A band with no other flag has `unchecked` if it holds a permitted whole-cedi amount that's above the limit, or in an overlap. The findings, the list of splits and review.txt name every band that holds one above the limit, flagged or not.
 
 **Pieces are whole cedis, so a saving that needs pesewas in its pieces isn't found.** That can happen when bands end in .99. With a fee of 1.00 up to 99.99 and 1.26% from 100 to 199.99, no band is called easily avoided, though 199 sent as 99.50 twice saves 0.51.
 

@@ -25,6 +25,14 @@ pub fn Band.has(self, amount: Cedis) -> Bool {
   @from <= amount <= @to
 }
 
+// Whether the band holds a whole-cedi amount from `from` to `to`.
+pub fn Band.has_whole_cedi(self, from: Cedis, to: Cedis) -> Bool {
+  claim result == any cedis: Size { @has(Cedis(cedis)) and from <= Cedis(cedis) <= to }
+
+  highest = min(@to, to).units.floor_div(100)
+  @has(Cedis(highest)) and from <= Cedis(highest)
+}
+
 // The cap limits the whole fee, including the flat charge.
 pub fn Band.fee(self, amount: Amount) -> Charge {
   claim result <= @flat + money.share(amount, @rate)

@@ -104,7 +104,25 @@ pub fn scope(review: Review) -> Text {
   found = "Whole-cedi amounts up to {last.with_commas()} that are cheaper in pieces: "
     + "{review.splits.size.with_commas()}."
   is_complete = review.pricing.limits.largest < Cedis(last + 1)
-  if is_complete { found } else { "{found} Larger amounts aren't checked." }
+  if is_complete {
+    found
+  } else {
+    "{found} Larger amounts aren't checked{bands_over_limit(review)}."
+  }
+}
+
+// As in ", in bands 3, 4, 5". It's empty if no band holds the larger amounts.
+fn bands_over_limit(review: Review) -> Text {
+  var numbers = List<Text>()
+  for at, verdict in review.bands {
+    if verdict.is_over_limit { numbers.push("{at + 1}") }
+  }
+
+  match numbers {
+    [] => ""
+    [number] => ", in band {number}"
+    else => ", in bands {numbers.join(", ")}"
+  }
 }
 
 // The list of loss-making and easily avoided bands, as it's exported.

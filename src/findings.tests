@@ -15,7 +15,7 @@ test "the list names each band that loses money or is easily avoided" {
     "",
     "A band is easily avoided if at most 3 whole-cedi payments in place of one save 6.00 or more.",
     "Whole-cedi amounts up to 2,000 that are cheaper in pieces: {Review(pricing).splits.size}. "
-      + "Larger amounts aren't checked.",
+      + "Larger amounts aren't checked, in band 5.",
   ]
 }
 

@@ -18,6 +18,10 @@ pub data BandReview {
   dodge: Dodge?,
   // Whether any split saves anything on an amount in the band.
   has_splits: Bool,
+  // Whether it holds a permitted whole-cedi amount above the check's limit.
+  is_over_limit: Bool,
+  // False if it's over the limit, or holds a permitted whole-cedi amount in an overlap.
+  is_all_checked: Bool,
   revenue: Revenue,
 }
 
@@ -39,10 +43,10 @@ pub type Review {
 pub fn Review.new(take pricing: Pricing) -> Review {
   claim result.pricing == old pricing
 
-  found = splits.find(pricing)
+  (faults, found) = (coverage.faults(pricing), splits.find(pricing))
   Review {
-    faults: coverage.faults(pricing),
-    bands: pricing.bands.map(band => review_band(pricing, found, band)),
+    bands: pricing.bands.map(band => review_band(pricing, faults, found, band)),
+    faults,
     revenue: revenue.of(pricing, pricing.payments),
     splits: found,
     pricing,
@@ -91,12 +95,22 @@ spec fn is_in_band(band: Band, split: Split) -> Bool {
 // In pesewas.
 spec fn saved(split: Split, way: Way) -> Int { split.fee.units - way.cost.units }
 
+spec fn holds_amount_over_limit(limits: Limits, band: Band) -> Bool {
+  any cedis: Int {
+    band.from.units <= cedis * 100 <= band.to.units
+      and limits.permits(Cedis(cedis))
+      and cedis > limits.check_up_to
+  }
+}
+
 spec fn is_review_of(pricing: Pricing, found: [Split], band: Band, verdict: BandReview) -> Bool {
   least_saving = pricing.limits.easy_saving
   is_worst_loss(pricing.limits, band, verdict.loss)
     and (if verdict.dodge is some(dodge) { is_dodge(found, band, least_saving, dodge) })
     and misses_no_dodge(found, band, least_saving, verdict.dodge)
     and verdict.has_splits == found.any(split => is_in_band(band, split))
+    and verdict.is_over_limit == holds_amount_over_limit(pricing.limits, band)
+    and verdict.is_all_checked == splits.is_all_checked(pricing, band)
     and revenue.is_total_of_band(verdict.revenue, pricing, band)
 }
 
@@ -108,14 +122,21 @@ pub spec fn has_passed(review: Review, row: Size) -> Bool {
     and not review.splits.any(split => is_in_band(review.pricing.bands[row], split))
 }
 
-fn review_band(pricing: Pricing, found: [Split], band: Band) -> BandReview {
+fn review_band(pricing: Pricing, faults: [Fault], found: [Split], band: Band) -> BandReview {
+  proved require coverage.are_all_faults(pricing, faults)
   claim is_review_of(pricing, found, band, result)
 
   inside = found.filter(split => band.has(Cedis(split.cedis)))
+  limits = pricing.limits
+  is_over_limit =
+    band.has_whole_cedi(max(limits.smallest, Cedis(limits.check_up_to + 1)), limits.largest)
+  is_in_overlap = faults.any(fault => band.has_whole_cedi(fault.from, fault.to))
   BandReview {
-    loss: permitted_loss(pricing.limits, band),
-    dodge: best_dodge(inside, pricing.limits.easy_saving),
+    loss: permitted_loss(limits, band),
+    dodge: best_dodge(inside, limits.easy_saving),
     has_splits: not inside.is_empty(),
+    is_over_limit,
+    is_all_checked: not is_over_limit and not is_in_overlap,
     revenue: revenue.of_band(pricing, band),
   }
 }

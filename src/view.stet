@@ -255,7 +255,11 @@ fn band_row(app: App, row: Size, focused: Cell?) -> List<Run> {
     (true, true) => Run { text: "loss, easy", style: bad }
     (true, false) => Run { text: "loss", style: bad }
     (false, true) => Run { text: "easy", style: doubtful }
-    (false, false) => Run { text: if verdict.has_splits { "splits" } else { "" }, style: muted }
+    (false, false) if verdict.has_splits => Run { text: "splits", style: muted }
+    (false, false) => Run {
+      text: if verdict.is_all_checked { "" } else { "unchecked" },
+      style: muted,
+    }
   }
 
   [Run { text: "{row + 1}", style: muted }]
@@ -314,7 +318,8 @@ const split_columns = [
 fn splits_dialog(edit app: App, selected: Size) {
   found = app.review.splits
   ui.dialog("splits", "Cheaper in pieces", width: :fill, height: :fill, () => {
-    ui.text(findings.scope(app.review), style: muted)
+    scope_heading(findings.scope(app.review))
+    ui.autofocus("splits")
     app.split_row = ui.table_list("splits", split_columns, found.size, selected, (row, column) => {
       text = split_text(found[row], column)
       ui.text(
@@ -328,6 +333,15 @@ fn splits_dialog(edit app: App, selected: Size) {
     if ui.is_pressed(:escape) or ui.is_pressed(:char('s')) or ui.is_pressed(:char('q')) {
       app.split_row = none
     }
+  })
+}
+
+// It may name hundreds of bands, and then it scrolls, to leave room for the list.
+fn scope_heading(scope: Str) {
+  most_rows = 5
+  ui.with_size(height: :fit, (columns, _) => {
+    if scope.size <= columns * most_rows { return ui.text(scope, style: muted) }
+    ui.scroll("scope", height: :fixed(most_rows), () => ui.text(scope, style: muted))
   })
 }
 

@@ -273,6 +273,20 @@ test "the flags and the bands that are named follow the check's limit" {
   expect findings_on(restored).ends_with("Larger amounts aren't checked, in band 5.")
 }
 
+test "hundreds of unchecked bands leave room for the list of splits, and Tab reaches them all" {
+  var pricing = model.awkward_table()
+  pricing.limits.largest = 600
+  for cedis in 7..=600 {
+    pricing.bands.push(Band { from: Cedis(cedis) - 0.99, to: Cedis(cedis) })
+  }
+
+  var app = App(pricing)
+  screen = type_into(edit app, "s{down}").text()
+  expect app.split_row == 1 and screen.contains("in bands 4, 5, 6,")
+  expect has_row(screen, "6 2.90 6×1 2.84 3×2 2.60")
+  expect screen_of(pricing, "s\t\x1b[F").contains("597.")
+}
+
 test "the list of splits gives each way its own saving" {
   expect has_row(screen_of(model.awkward_table(), "s"), "6 2.90 6×1 2.84 3×2 2.60")
 }
