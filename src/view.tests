@@ -2,7 +2,7 @@
 import ./band { Band }
 import ./model
 import ./money { Cedis }
-import ./pricing { Pricing, Typical, sample }
+import ./pricing { Limits, Pricing, Typical, sample }
 import ./reader { blanks, pesewas, squeezed }
 
 const up = "\x1b[A"
@@ -212,6 +212,67 @@ test "a long table scrolls on a small screen, and fits on a tall one" {
   expect has_row(screen, "15 9,991.01 10,000.00") and not has_row(screen, "1 1.00 50.00")
   session.resize((80, 40))
   expect has_row(render(edit session, edit app).text(), "1 1.00 50.00")
+}
+
+const wide_limits = Limits { ..sample().limits, largest: 1_000_000 }
+
+test "at 80 columns, each band of a wide table shows its flags and its Net" {
+  wide = Pricing {
+    limits: wide_limits,
+    bands: [
+      Band { from: 1, to: 1_000, rate: 1, cap: 10, agent_flat: 0.2, agent_rate: 0.4 },
+      Band {
+        from: 1_000.01,
+        to: 100_000,
+        flat: 10,
+        rate: 0.1,
+        cap: 25,
+        agent_flat: 1,
+        agent_rate: 0.2,
+      },
+      Band {
+        from: 100_000.01,
+        to: 1_000_000,
+        flat: 25,
+        rate: 0.1,
+        cap: 1_000,
+        agent_flat: 1,
+        agent_rate: 0.2,
+      },
+    ],
+    payments: [
+      Typical { amount: 50, count: 30_000_000 },
+      Typical { amount: 2_000, count: 3_000_000 },
+      Typical { amount: 500_000, count: 1_000 },
+    ],
+  }
+
+  expect has_row(screen_of(wide, ""), "loss 3,000,000.00")
+  expect has_row(screen_of(wide, down), "loss, easy 21,000,000.00")
+  expect has_row(screen_of(wide, "{down}{down}"), "loss -476,000.00")
+}
+
+test "at 80 columns, the largest values leave room for the cursor's, the flags and the Net" {
+  most: money.Amount = 1_000_000
+  var app = App(Pricing {
+    limits: wide_limits,
+    bands: [
+      Band {
+        from: 1,
+        to: most,
+        flat: most,
+        rate: 100,
+        cap: most,
+        agent_flat: most,
+        agent_rate: 99.99,
+      },
+    ],
+    payments: [Typical { amount: 100, count: 1_000_000_000 }],
+  })
+
+  frame = type_into(edit app, right.repeat(6))
+  expect ui.highlighted_text(frame).trim() == "99.99%"
+  expect has_row(frame.text(), "99.99% loss -99,990,000,000.00")
 }
 
 test "a band that loses money and is easily avoided has both flags" {
