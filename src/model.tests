@@ -173,6 +173,35 @@ pub fn small_table(seed: Int) -> Pricing {
   Pricing { limits, bands, payments }
 }
 
+// Each number of digits is as likely as any other.
+fn draw_digits(edit rng: random.Rng, most_digits: Int) -> Int {
+  rng.between(1, Int(10).pow(rng.between(1, most_digits)))
+}
+
+// Up to twelve bands, with figures of every length. It's too large for the rest of the model.
+pub fn wide_table(seed: Int) -> Pricing {
+  var rng = random.new(seed), bands = List<Band>(), payments = List<Typical>(), from = 1
+  for to in Set.of(List.filled_by(rng.between(1, 12), _ => draw_digits(edit rng, 8)))
+      .keys()
+      .sorted() {
+    bands.push(Band {
+      from: Cedis.units(from),
+      to: Cedis.units(to),
+      flat: Cedis.units(draw_digits(edit rng, 8)),
+      rate: Hundredths.units(draw_digits(edit rng, 4)),
+      cap: if rng.chance(0.5) { Cedis.units(draw_digits(edit rng, 8)) } else { none },
+      agent_flat: Cedis.units(draw_digits(edit rng, 8)),
+      agent_rate: Hundredths.units(draw_digits(edit rng, 4)),
+    })
+
+    payments.push(Typical { amount: Cedis.units(to), count: draw_digits(edit rng, 9) })
+    from = to + 1
+  }
+
+  limits = Limits { smallest: 0.01, largest: 1_000_000, check_up_to: 20, easy_saving: 0.5 }
+  Pricing { limits, bands, payments }
+}
+
 // The last band loses money and is easily avoided, and its cheapest split isn't its short one.
 pub fn awkward_table() -> Pricing {
   Pricing {

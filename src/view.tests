@@ -430,6 +430,38 @@ test "each row has the model's flags where there's little to be found" (
   }
 }
 
+type Columns = Int where 80 <= it <= 130
+
+test "at any width, the selected band shows its flags, its Net and the cursor's value" (
+  seed: Int,
+  columns: Columns,
+  choice: u8,
+) {
+  var app = App(model.wide_table(seed)), session = ui.Session.new((columns, 24), theme)
+  selected = choice % app.review.bands.size
+  session.send_keys(down.repeat(selected))
+  _ = render(edit session, edit app)
+
+  // The tests above check these cells against the model.
+  rows = List.filled_by(app.review.bands.size, row => band_row(app, row, none).map(run => run.text))
+  (cells, titles) =
+    (rows[selected], "# From To Flat Rate Cap Agent Agent_% Flags Net".words().list())
+  widths =
+    List.filled_by(10, at => max(rows.map(row => row[at].size).max() else 0, titles[at].size))
+
+  // Each column has a space or the scroll bar after it, and the border takes two.
+  fits = widths.sum() + 10 + 2 <= columns
+  for field in 1..=7 {
+    frame = render(edit session, edit app)
+    expect ui.highlighted_text(frame).trim() == cells[field]
+    lines = frame.text().replace("┃", " ").lines().map(line => squeezed(line))
+    line = lines.first_where(line => line.starts_with("{selected + 1} ")) else ""
+    expect line.ends_with(" {squeezed("{cells[8]} {cells[9]}")}") and not line.contains("…")
+    expect (line == squeezed(cells.join(" "))) == fits
+    session.send_keys(right)
+  }
+}
+
 test "the revenue on the screen is the sum of the bands', and says what it leaves out" (seed: Int) {
   pricing = model.small_table(seed)
   var app = App(pricing)
