@@ -11,7 +11,7 @@ A full-screen terminal editor for a mobile wallet's fee table, in Ghana cedis. A
     stet build -o tmp/feebands
     tmp/feebands tmp/fees
 
-The argument is a folder. The table is saved there as table.json whenever it changes, and a new folder starts with a made-up sample. The screen needs 80 columns by 24 rows. Large figures, such as bands that reach 1,000,000, need more, or a band's last columns are cut off.
+The argument is a folder. The table is saved there as table.json whenever it changes, and a new folder starts with a made-up sample. The screen needs 80 columns by 24 rows. If the bands' rows don't fit, as when they reach 1,000,000, their values scroll sideways with the cursor, and each band's Flags and Net stay in sight.
 
 | Key | What it does |
 |-|-|

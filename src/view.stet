@@ -30,8 +30,8 @@ pub fn show(edit app: App) {
   ui.autofocus("bands")
   revenue_line(app)
   limits_line(edit app)
-  ui.with_size((_, height) => {
-    bands_pane(edit app, max_height: height * 3 / 5)
+  ui.with_size((width, height) => {
+    bands_pane(edit app, width, max_height: height * 3 / 5)
     ui.row(height: :fill, () => {
       payments_pane(edit app)
       findings_pane(app.review)
@@ -207,33 +207,60 @@ fn net_run(total: revenue.Revenue) -> Run {
   Run { text: show_total(total.net()), style: if total.net() < 0 { bad } else { plain } }
 }
 
-// Each column is as wide as its widest cell, and gets a share of any `room` that's left over.
-fn draw_table(name: Str, titles: [Str], rows: [List<Run>], selected: Size, room: Size = 0) -> Size {
-  widths = List.filled_by(titles.size, at => {
-    max(rows.map(row => row[at].text.char_count()).max() else 0, titles[at].size)
-  })
+// `at` is the position of its cell in each row.
+data Column { at: Size, title: Str, width: Size }
 
-  spare = ((room - widths.sum() - widths.size) / widths.size).clamp(0, 4)
-  columns = List.filled_by(titles.size, at => {
-    ui.TableColumn { title: titles[at], width: :fixed(widths[at] + spare), align: :right }
-  })
-
-  ui.table_list(name, columns, rows.size, selected, (row, column) => {
-    ui.label(rows[row][column].text, style: rows[row][column].style, align: :right)
+// Each is as wide as its widest cell.
+fn columns_of(titles: [Str], rows: [List<Run>]) -> List<Column> {
+  List.filled_by(titles.size, at => {
+    widest = rows.map(row => row[at].text.char_count()).max() else 0
+    Column { at, title: titles[at], width: max(widest, titles[at].size) }
   })
 }
 
-fn bands_pane(edit app: App, max_height: Size) {
+// Each column has a space after it, or the scroll bar.
+fn room_for(columns: [Column]) -> Int { columns.sum(column => column.width + 1) }
+
+// Each column gets a share of any `room` that's left over.
+fn draw_table(
+  name: Str,
+  columns: [Column],
+  rows: [List<Run>],
+  selected: Size,
+  room: Size = 0,
+) -> Size {
+  spare = ((room - room_for(columns)) / columns.size).clamp(0, 4)
+  headings = columns.map(column => {
+    ui.TableColumn { title: column.title, width: :fixed(column.width + spare), align: :right }
+  })
+
+  ui.table_list(name, headings, rows.size, selected, (row, column) => {
+    cell = rows[row][columns[column].at]
+    ui.label(cell.text, style: cell.style, align: :right)
+  })
+}
+
+// Leaves out a band's fields until the rest fit, first those to the right of the cursor and then
+// those to its left. The band's number, the cursor's field, the flags and the net always stay.
+fn narrowed(take columns: List<Column>, cursor: BandField, room: Size) -> List<Column> {
+  while room_for(columns) > room and columns is [_, _, .., last_field, _, _] {
+    _ = columns.remove(if last_field.title == cursor.title { 1 } else { columns.size - 3 })
+  }
+
+  columns
+}
+
+fn bands_pane(edit app: App, width: Size, max_height: Size) {
   (count, focused) = (app.review.bands.size, focused_cell(app))
   rows = List.filled_by(count, row => band_row(app, row, focused))
   titles = ["#"] + BandField.all.map(field => field.title) + ["Flags", "Net"]
 
-  // The border and the headings take three rows.
-  ui.panel("Bands", height: :fixed(min(count + 3, max_height)), () => {
-    ui.with_size((room, _) => {
-      app.cursor.band = draw_table("bands", titles, rows, app.cursor.band, room)
-    })
-
+  // The border takes two columns, and with the headings it takes three rows.
+  room = max(width - 2, 0)
+  columns = narrowed(columns_of(titles, rows), app.cursor.band_field, room)
+  title = if columns.size < titles.size { "Bands (← → for more columns)" } else { "Bands" }
+  ui.panel(title, height: :fixed(min(count + 3, max_height)), () => {
+    app.cursor.band = draw_table("bands", columns, rows, app.cursor.band, room)
     app.cursor.band_field = after_arrows(BandField.all, app.cursor.band_field)
     if ui.is_pressed(:char('a')) { app.add_band() }
     if ui.is_pressed(:char('d')) { app.delete_band() }
@@ -272,7 +299,7 @@ fn payments_pane(edit app: App) {
   rows = List.filled_by(app.review.pricing.payments.size, row => payment_row(app, row, focused))
   titles = PaymentField.all.map(field => field.title) + ["Fee"]
   ui.panel("Typical payments", width: :fit, padding: (1, 0), () => {
-    app.cursor.payment = draw_table("payments", titles, rows, app.cursor.payment)
+    app.cursor.payment = draw_table("payments", columns_of(titles, rows), rows, app.cursor.payment)
     app.cursor.payment_field = after_arrows(PaymentField.all, app.cursor.payment_field)
     if ui.is_pressed(:char('a')) { app.add_payment() }
     if ui.is_pressed(:char('d')) { app.delete_payment() }

@@ -458,6 +458,7 @@ test "at any width, the selected band shows its flags, its Net and the cursor's 
     line = lines.first_where(line => line.starts_with("{selected + 1} ")) else ""
     expect line.ends_with(" {squeezed("{cells[8]} {cells[9]}")}") and not line.contains("…")
     expect (line == squeezed(cells.join(" "))) == fits
+    expect frame.text().contains("for more columns") == not fits
     session.send_keys(right)
   }
 }
