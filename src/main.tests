@@ -1,4 +1,5 @@
 // These tests run the real main on a fake terminal. Time is simulated, so waiting takes no time.
+import file_details
 import sockets { FakeSignals }
 import system { FakeDisk, FakeEnv, FakeLog, FakeStdin, FakeStdout }
 import tasks
@@ -256,6 +257,14 @@ test "nothing is exported while table.json is there and can't be read" {
   Fs.denied = ["fees/table.json"]
   expect editor.press(each("t", "r")).contains("Not exported: table.json can't be read")
   expect Fs.files.keys() == ["fees/table.json"]
+}
+
+test "nothing is exported if table.json has become a pipe" {
+  run_as_written()
+  var editor = Editor()
+  io.make_folders("fees")
+  file_details.make_pipe("fees/table.json", 0x180)
+  expect editor.press(each("t", "r")).contains("Not exported: table.json can't be read")
 }
 
 test "an edit that isn't saved yet is exported, and so is a table whose file has gone" {

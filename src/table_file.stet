@@ -1,4 +1,5 @@
 // Keeps the table in table.json, in the user's folder.
+import file_details
 import io
 import json
 import ./pricing { Pricing }
@@ -28,12 +29,18 @@ pub fn TableFile.load(edit self, folder: Path) -> Pricing? {
 // Fails if the file holds somebody else's work, or is there and can't be read.
 pub fn TableFile.check_unchanged(self, folder: Path) {
   claim succeeds
-    == (io.read failed io.Error { reason: :missing, .. }
-      or any io.read(_, _) returned contents { @known.has(contents) })
-  claim never uses files except [io.read]
+    == (file_details.open_regular_file failed io.Error { reason: :missing, .. }
+      or any io.File.read_all(_, _) returned contents { @known.has(contents) })
+  claim never uses files except [files.read]
 
-  contents = io.read("{folder}/table.json") catch io.Error { reason: :missing, .. } { return }
-  if not @is_ours(contents) { fail ChangedElsewhere {} }
+  // Reading a pipe would freeze the editor.
+  opened = file_details.open_regular_file(
+    "{folder}/table.json"
+  ) catch io.Error { reason: :missing, .. } {
+    return
+  }
+
+  if not @is_ours(opened.read_all()) { fail ChangedElsewhere {} }
 }
 
 fn TableFile.is_ours(self, contents: [u8]) -> Bool { @known.any(ours => ours == contents) }
