@@ -33,7 +33,7 @@
 - Alt and a letter acts as Esc and then that letter.
 - Bands are kept in order of their lowest amounts, and can't end before they start.
 - A new band fills the lowest gap, or else takes the upper half of the selected band. It starts with the selected band's charges.
-- A changed or unreadable table.json is the reason given for refusing an export, ahead of a gap or an overlap. Any change to its bytes counts, whether or not I've edited.
+- A changed or unreadable table.json is the reason given for refusing an export, ahead of a gap or an overlap. Any change to its bytes counts, whether or not I've edited, unless it leaves just what a failed save of mine tried to write.
 - An export replaces the last one, and a refused one leaves the last one in place. The review list can be exported despite gaps and overlaps, and names them.
 - The tariff shows no commissions or payment counts.
 - A failed save is shown and tried again. An edited table is saved once more at the end, in case its file has gone. If that fails, as when another editor has changed the file since, the table is printed and the exit code is 1, unless a signal ended the run. That holds even if the other editor carried on from my saved table.

@@ -53,11 +53,13 @@ These hold for every table. They cover the calls that return, so they don't rule
 - A band has a loss exactly when the commission is above the fee on some permitted amount in it, to the pesewa. No such amount loses more than the one that's named.
 - A band is easily avoided exactly when a checked amount in it has a split of at most three payments that saves at least the "Easy saving". No such split saves more than the one that's named.
 - A band's row has `loss` and `easy` exactly when those hold. There are as many findings of each kind as there are problems of that kind.
+- A band's row has no flag exactly when every permitted whole-cedi amount in it was checked, and it has no loss and no split.
+- A band is marked as over the check limit exactly when it holds a permitted whole-cedi amount above it. Naming the marked bands is only tested.
 
 Beyond that, the words and figures on the screen and in review.txt are only tested.
 
 **The tariff**
-- It's written only if every permitted amount, to the pesewa, is in exactly one band, and such a table is never refused.
+- It's written only if every permitted amount, to the pesewa, is in exactly one band, and such a table is refused only by the check of table.json.
 - Each permitted amount is then in exactly one row, no other amount is in any, and the rows are in order.
 - Each row gives its own ends, and following its words leads to the table's fee for every amount in it.
 
@@ -65,16 +67,18 @@ Writing a sum or a rate in digits, lining up the columns, and the lines above an
 
 **Files**
 - Both exports are made from the table that's being edited, saved or not. An export or a save counts as done exactly when its write succeeded.
+- Neither export is written until a check has passed. It passes exactly when the file is missing, or is read and holds something that the editor has on record as its own.
 - The editor's closing step saves an edited table once more, or else prints it.
 - Only loading, saving and the two exports touch files.
 
-These are only tested: which path is written, the text that's saved or printed, leaving someone else's file alone, and that quitting, Ctrl-C and SIGTERM reach the closing step.
+These are only tested: which path is written or checked, keeping that record, the words of a refusal, the text that's saved or printed, not saving over someone else's file, and that quitting, Ctrl-C and SIGTERM reach the closing step.
 
 ## What's only tested
 
-- **What people read.** On generated tables of up to about 25 cedis, tests read the screen and both exports back, and check their figures against a slow, plain model, src/model.tests. Larger figures, the wording of gaps and overlaps, and the fit at 80 columns have examples.
+- **What people read.** On generated tables of up to about 25 cedis, tests read the screen and both exports back, and check their figures against a slow, plain model, src/model.tests. On generated tables with figures of any length, at 80 to 130 columns, they check that the selected band's flags, Net and cursor value are shown in full. The digits of larger figures, and the wording of gaps and overlaps, have examples.
 - **Ties.** Between splits, one goes to the fewest payments. Between a band's easy splits, it goes to the lowest amount.
 - **Editing.** Generated edits, undos and redos are compared with a plain list of tables. Generated keys have to do the same whether they arrive together or one by one. What each key does, typed values, and adding and joining bands have examples.
 - **Saving.** Tests try a failing disk and a power cut at each step, two editors at once, signals, retries, and printing a table that can't be saved. Two editors take turns, but another program's write in the instant before a save can be lost.
+- **Exporting beside someone else.** Two editors take generated turns to edit, save, reopen and export, while the file is removed, replaced or unreadable. Each export has to be refused exactly when the file is there and isn't as that editor last saw it.
 
 The ranges of values are checked at run time, as they're typed or loaded.

@@ -64,5 +64,12 @@ fn main() {
       ("s", "Typical payments"),
     ])
     expect_in("{folder}/review.txt", "up to 10,000 that are cheaper in pieces: 9,950.")
+
+    // The last band reaches the largest amount and pays the largest commission, so it doesn't fit.
+    edit_table(folder, [
+      ("{"\x1b[B".repeat(4)}\x1b[C1000000\r{"\x1b[C".repeat(4)}1000000\r", " -999,989,500.00"),
+      ("r", "Exported"),
+    ])
+    expect_in("{folder}/review.txt", "Larger amounts aren't checked, in band 5.")
   })
 }
