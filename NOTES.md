@@ -1,7 +1,7 @@
 # Notes
 
 ## Open questions
-- **Should a band in an overlap show `unchecked`?** A whole-cedi amount in an overlap isn't checked for splits, so by rule 9 the band's Flags can't be blank. Here they show `unchecked`, though the band isn't named after "Larger amounts aren't checked" unless it also goes above the check limit.
+None.
 
 ## Rules that must always hold
 1. A tariff is exported only if every permitted amount, to the pesewa, is in exactly one band.
@@ -11,19 +11,23 @@
 5. A band is called loss-making exactly when the agent gets more than the fee on some permitted amount in it.
 6. Revenue and findings are always those of the table on the screen.
 7. My edits aren't lost without my being told, and a file that can't be read, or that someone else has changed, isn't overwritten. The one limit is that another program's write in the instant before a save may be lost.
-8. An editor that can see that someone else has changed the table replaces neither export.
+8. An editor that can see that someone else has changed the table replaces no export.
 9. A band's Flags are blank only if every permitted whole-cedi amount in it was checked, and nothing was found.
+10. No amount's fee changes without its range being listed in the comparison. Each rise or cut is real, and none in its range is larger.
+11. The tariff in force has each of its permitted amounts in exactly one band. Only f, undo and redo change it.
+12. Every typical payment is counted exactly once, as paying more, less or the same, or as not compared.
 
 ## Other rules
 - A band includes both its ends, and amounts go by pesewas, so 1 to 50 and 51 to 100 leave a gap.
 - A band may reach beyond the permitted amounts. That part has no losses or overlaps, and isn't in the tariff.
 - An amount in a gap or an overlap has no fee. It isn't checked for splits or used as a piece, and its typical payments are left out of revenue, with a warning.
-- Typical payments belong to amounts and not to bands. Revenue assumes that nobody splits one. The figure in brackets is the change in net revenue since the table was opened.
+- Typical payments belong to amounts and not to bands. Revenue assumes that nobody splits one. The figure in brackets is the change in net revenue from the tariff in force, or if there's none, since the table was opened.
 - A fee is paid on top of the amount, so the pieces of a split add up to the whole amount.
 - Half a pesewa rounds up, in fees and in commissions.
 - A cap limits the whole fee, flat charge included, and not the commission.
 - The pieces of a split are whole cedis.
 - A band is easily avoided if two or three payments save at least the Easy saving on some checked amount in it. Longer splits are only listed.
+- A band with a whole-cedi amount in an overlap shows `unchecked`, but is named after "Larger amounts aren't checked" only if it also goes above the check limit.
 - An unchecked band isn't a finding. If the amounts above the check limit are all in a gap, "Larger amounts aren't checked." names no band.
 - A commission that equals the fee isn't a loss.
 - Sums go up to 1,000,000.00, counts to a billion and rates to 100%. Sums and rates have two decimals, and a value with more is refused, not rounded.
@@ -33,8 +37,24 @@
 - Alt and a letter acts as Esc and then that letter.
 - Bands are kept in order of their lowest amounts, and can't end before they start.
 - A new band fills the lowest gap, or else takes the upper half of the selected band. It starts with the selected band's charges.
-- A changed or unreadable table.json is the reason given for refusing an export, ahead of a gap or an overlap. Any change to its bytes counts, whether or not I've edited, unless it leaves just what a failed save of mine tried to write.
-- An export replaces the last one, and a refused one leaves the last one in place. The review list can be exported despite gaps and overlaps, and names them.
+- A changed or unreadable table.json is the reason given for refusing an export, ahead of a gap, an overlap or there being no tariff in force. Any change to its bytes counts, whether or not I've edited, unless it leaves just what a failed save of mine tried to write.
+- An export replaces the last one, and a refused one leaves the last one in place. The review list and the comparison can be exported despite gaps and overlaps, and name them.
 - The tariff shows no commissions or payment counts.
 - A failed save is shown and tried again. An edited table is saved once more at the end, in case its file has gone. If that fails, as when another editor has changed the file since, the table is printed and the exit code is 1, unless a signal ended the run. That holds even if the other editor carried on from my saved table.
 - Undo goes back as far as the start of the run.
+
+### The tariff in force
+- It's the bands, commissions included, with Smallest and Largest. It has no typical payments, check limit or Easy saving of its own, so both sides use the table's.
+- A gap or an overlap refuses f, and the lowest is named. No export sets it.
+- f and b are each one edit, unless they change nothing, and then there's nothing to undo.
+- It's saved in table.json with the table. A saved one with a gap or an overlap is refused on opening.
+- With none, b, c and x say "There's no tariff in force. Press f to set one." and do nothing.
+
+### The comparison
+- A typical payment is at risk if its amount is checked for splits, and two or three payments save at least the Easy saving, by that side's fees. It adds its count times the best such saving to Fees at risk.
+- A payment is "not checked" on a side if it has a fee there, and has pesewas or is above the check limit.
+- A payment is "not compared" if either side gives it no fee.
+- The amounts that either side permits are divided wherever the permitted amounts, or a band's permitted part, start or end on either side. Neighboring ranges aren't merged, even if they say the same.
+- A range is "no longer permitted" if only the tariff in force permits it, "no fee" if it's a gap or an overlap in the proposal, and otherwise "newly permitted" if only the proposal permits it.
+- Any other range gives its largest rise and its largest cut, whichever it has, each at the lowest amount where it happens. Every pesewa counts, whatever the check limit. A range where no fee differs is left out, even if its commissions do.
+- The table can't be edited while the comparison is open, but x works there too.
