@@ -35,7 +35,7 @@ pub spec fn are_all_faults(pricing: Pricing, found: [Fault]) -> Bool {
 }
 
 // Returns the last amount, up to `largest`, before a band starts or ends.
-fn end_of_run(bands: [Band], from: Cedis, largest: Cedis) -> Cedis {
+pub fn end_of_run(bands: [Band], from: Cedis, largest: Cedis) -> Cedis {
   require from <= largest
   claim from <= result <= largest
   claim every band in bands {

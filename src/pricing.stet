@@ -1,6 +1,7 @@
 // The fee table as staff edit it. It may have gaps and overlaps until it's ready to publish.
 import json { Json }
 import ./band { Band, Charge }
+import ./in_force { InForce }
 import ./money { Amount, Cedis }
 
 // The time to check for splits grows with the square of this number of cedis.
@@ -21,7 +22,13 @@ pub data Limits {
 // edge shows what happens to the same customers.
 pub data Typical { amount: Amount, count: Count }
 
-pub data Pricing { limits: Limits, bands: List<Band>, payments: List<Typical> }
+pub data Pricing {
+  limits: Limits,
+  bands: List<Band>,
+  payments: List<Typical>,
+  // It's kept here so that it's saved, undone and redone with the rest.
+  in_force: InForce? = none,
+}
 
 pub Pricing is Json { is_saved = true }
 

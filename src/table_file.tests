@@ -1,5 +1,7 @@
 import system { FakeDisk }
 import tasks
+import ./in_force { InForce }
+import ./model
 import ./pricing { sample }
 
 with Fs, Disk, FileInfo, FileControl = FakeDisk.new()
@@ -28,6 +30,32 @@ test "a file with a value that the editor would refuse isn't loaded" {
   )
   Fs.files["fees/table.json"] = json.encode(sample()).replace(good, bad).into_bytes()
   expect saved() fails json.Error { .. }
+}
+
+test "a table from before there was a tariff in force has none, and is saved without one" {
+  older = `{"limits":{"smallest":1.00,"largest":9.00,"check_up_to":5,"easy_saving":0.50},`
+    + `"bands":[{"from":1.00,"to":9.00,"flat":0.50,"rate":0.00,"agent_flat":0.00,"agent_rate":0.00}],`
+    + `"payments":[]}`
+  Fs.files["fees/table.json"] = copy older.bytes
+  expect saved() is some(pricing) and pricing.in_force is none and json.encode(pricing) == older
+}
+
+test "a tariff in force is loaded exactly when it has no gap or overlap" (seed: Int) {
+  run_as_written()
+  kept = model.small_table(seed)
+  (smallest, largest, bands) = (kept.limits.smallest, kept.limits.largest, kept.bands)
+  in_force = "\{\"smallest\":{smallest},\"largest\":{largest},\"bands\":{json.encode(bands)}}"
+  Fs.files["fees/table.json"] =
+    "{json.encode(sample()).trim_suffix("}")},\"in_force\":{in_force}}".into_bytes()
+  if not model.is_covered(kept) {
+    expect saved() fails json.Error { .. }
+    return
+  }
+
+  expected = Pricing { ..sample(), in_force: InForce { smallest, largest, bands } }
+  expect saved() == expected
+  TableFile.new().save("other", expected)
+  expect TableFile.new().load("other") == expected
 }
 
 // Returns whether the save was accepted.
