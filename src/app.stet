@@ -1,5 +1,8 @@
 // The state of the editor, and what the user can do to it. It knows nothing about keys or files.
 import ./cells { BandField, Cell, LimitField, PaymentField, Refusal }
+import ./coverage
+import ./findings
+import ./in_force { InForce }
 import ./money { Cedis }
 import ./pricing { Pricing, Typical }
 import ./review { Review }
@@ -20,6 +23,8 @@ pub data Draft { cell: Cell, text: Text }
 // A message that stays until the next key.
 pub type Notice = done(Text) | refused(Text)
 
+pub const nothing_in_force = "There's no tariff in force. Press f to set one."
+
 pub type App {
   // The only copy of the table is inside its review, so the two can't get out of step. It's frozen
   // because the whole state is copied at each key.
@@ -37,6 +42,9 @@ pub type App {
   earlier: List<Frozen<Pricing>> = [],
   undone: List<Frozen<Pricing>> = [],
 }
+  claim every pub method except [set_in_force, undo, redo] {
+    @review.pricing.in_force == old @review.pricing.in_force
+  }
 
 pub fn App.new(take pricing: Pricing) -> App {
   review = reviewed(pricing)
@@ -113,6 +121,34 @@ pub fn App.add_payment(edit self) {
 pub fn App.delete_payment(edit self) {
   if @review.pricing.payments.is_empty() { return }
   _ = @change((edit pricing, edit cursor) => _ = pricing.payments.remove(cursor.payment))
+}
+
+pub fn App.set_in_force(edit self) {
+  claim if coverage.is_covered_once(old @review.pricing) {
+    @review.pricing.in_force is some(kept)
+      and kept.bands == old @review.pricing.bands
+      and kept.smallest == old @review.pricing.limits.smallest
+      and kept.largest == old @review.pricing.limits.largest
+  } else {
+    @review.pricing == old @review.pricing
+  }
+
+  if @review.faults.first() is some(fault) {
+    return @refuse("The tariff in force wasn't set. {findings.of_fault(fault).text}")
+  }
+
+  _ = @change((edit pricing, edit _) => {
+    (smallest, largest) = (pricing.limits.smallest, pricing.limits.largest)
+    pricing.in_force = InForce { smallest, largest, bands: pricing.bands }
+  })
+
+  @notice = :done("This is now the tariff in force.")
+}
+
+pub fn App.go_back_to_in_force(edit self) {
+  restored = @review.pricing.as_in_force() else return @refuse(nothing_in_force)
+  _ = @change((edit pricing, edit _) => pricing = restored)
+  @notice = :done("The table is back to the tariff in force.")
 }
 
 // Opens the list of splits at the first that's in the selected band or above it.

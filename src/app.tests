@@ -1,4 +1,5 @@
 import ./model
+import ./pricing { Limits }
 
 type Row = Int where 0 <= it <= 5
 type Typed = Int where -1 <= it <= 25
@@ -12,6 +13,8 @@ type Step =
   | join(Row)
   | add_payment(Row)
   | delete_payment(Row)
+  | set_in_force
+  | go_back
   | undo
   | redo
 
@@ -37,7 +40,7 @@ fn App.take_step(edit self, step: Step, edit expected: Pricing) {
       | :join(row)
       | :add_payment(row)
       | :delete_payment(row) => @select(row)
-    :type_limit(_, _) | :undo | :redo => {}
+    :type_limit(_, _) | :set_in_force | :go_back | :undo | :redo => {}
   }
 
   (band, payment) = (@cursor.band, @cursor.payment)
@@ -68,6 +71,18 @@ fn App.take_step(edit self, step: Step, edit expected: Pricing) {
     :delete_payment(_) => {
       @delete_payment()
       if has_payments { _ = expected.payments.remove(payment) }
+    }
+    :set_in_force => {
+      @set_in_force()
+      if not model.is_covered(expected) { fail Refusal { message: "a gap or an overlap" } }
+      (smallest, largest) = (expected.limits.smallest, expected.limits.largest)
+      expected.in_force = InForce { smallest, largest, bands: expected.bands }
+    }
+    :go_back => {
+      @go_back_to_in_force()
+      kept = expected.in_force else fail Refusal { message: "nothing in force" }
+      expected.limits = Limits { ..expected.limits, smallest: kept.smallest, largest: kept.largest }
+      expected.bands = kept.bands
     }
     :undo => @undo()
     :redo => @redo()

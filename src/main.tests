@@ -80,6 +80,37 @@ test "a file that isn't a table is left alone" {
   expect main() == 1 and Fs.files["fees/table.json"] == "shopping list"
 }
 
+test "the tariff in force is there next time, and no export sets it" {
+  run_as_written()
+  Stdin.after(1s, "trq")
+  expect main() == 0 and TableFile.new().load("fees") == pricing.sample()
+  Stdin.after(1s, "f2\rq")
+  expect main() == 0 and saved_start() == 2
+  Stdin.after(1s, "bq")
+  expect main() == 0 and saved_start() == 1
+}
+
+test "a tariff in force that can't be saved is printed at the end" {
+  run_as_written()
+  TableFile.new().save("fees", pricing.sample())
+  Fs.free_bytes = 0
+  Stdin.after(1s, "fq")
+  expect main() == 1 and Stdout.out.contains(`"in_force": {`)
+}
+
+test "a folder whose tariff in force has lost a band is refused, and left alone" {
+  run_as_written()
+  Stdin.after(1s, "f{"\x1b[B".repeat(2)}dq")
+  expect main() == 0
+
+  // The table no longer has band 3, so this is in the tariff in force.
+  band = "{json.encode(pricing.sample().bands[2])},"
+  damaged = json.encode(TableFile.new().load("fees")).replace(band, "")
+  io.save("fees/table.json", damaged)
+  expect main() == 1 and io.read_text("fees/table.json") == damaged
+  expect Log.lines.any(line => line.contains("the tariff in force has a gap or an overlap"))
+}
+
 test "t and r export the table as it has been edited" {
   run_as_written()
   Stdin.after(1s, "\x1b[C\x1b[C.1\rtrq")
@@ -430,6 +461,8 @@ table Keystroke | bytes: Str {
   add           | "a"
   delete        | "d"
   undo          | "u"
+  set_in_force  | "f"
+  go_back       | "b"
 }
 
 // Returns the table that's saved after these keys, which arrive `pause` apart.

@@ -67,6 +67,24 @@ pub fn Pricing.fee(self, amount: Amount) -> Charge? {
   (try @band_for(amount)).fee(amount)
 }
 
+// Returns the table with the bands and the permitted amounts of its tariff in force, if it has one.
+pub fn Pricing.as_in_force(self) -> Pricing? {
+  claim (result is none) == (@in_force is none)
+  claim if result is some(restored) and @in_force is some(kept) {
+    restored.bands == kept.bands
+      and restored.limits.smallest == kept.smallest
+      and restored.limits.largest == kept.largest
+      and restored.limits.check_up_to == @limits.check_up_to
+      and restored.limits.easy_saving == @limits.easy_saving
+      and restored.payments == @payments
+      and restored.in_force == @in_force
+  }
+
+  kept = try @in_force
+  limits = Limits { ..@limits, smallest: kept.smallest, largest: kept.largest }
+  Pricing { ..self, limits, bands: kept.bands }
+}
+
 // A made-up table to start from. It has some of each kind of problem with its prices.
 pub fn sample() -> Pricing {
   Pricing {

@@ -35,6 +35,7 @@ pub type Review {
   pub readonly revenue: Revenue,
 }
   claim coverage.are_all_faults(@pricing, @faults)
+  claim @faults.is_empty() == coverage.is_covered_once(@pricing)
   claim splits.are_all_splits(@pricing, @splits)
   claim revenue.is_total(@revenue, @pricing, @pricing.payments)
   claim @bands.size == @pricing.bands.size

@@ -42,6 +42,8 @@ pub fn show(edit app: App) {
   if focused_cell(app) is some(cell) { start_draft_on_key(edit app, cell) }
   if ui.is_pressed(:char('u')) { app.undo() }
   if ui.is_pressed(:char('U')) { app.redo() }
+  if ui.is_pressed(:char('f')) { app.set_in_force() }
+  if ui.is_pressed(:char('b')) { app.go_back_to_in_force() }
   if ui.is_pressed(:char('s')) { app.open_splits() }
   if ui.is_pressed(:char('q')) { ui.quit() }
   if app.split_row is some(row) { splits_dialog(edit app, row) }
@@ -95,8 +97,10 @@ fn footer(app: App) {
         Run { text: "{draft.text}_", style: Style { color: :cyan, bold: true } },
       ])
       key_line([("Enter", "accept"), ("Esc", "cancel")])
+      ui.label("")  // The footer keeps its height, so that the panes don't move.
     } else {
       key_line(pane_keys())
+      key_line([("f", "set tariff in force"), ("b", "back to it")])
       key_line([
         ("u/U", "undo/redo"),
         ("s", "splits"),

@@ -16,8 +16,8 @@ fn render(edit session: ui.Session, edit app: App) -> tui.Frame {
 }
 
 // Returns the screen after these keys are typed.
-fn type_into(edit app: App, keys: Str) -> tui.Frame {
-  var session = ui.Session.new((80, 24), theme)
+fn type_into(edit app: App, keys: Str, rows: Size = 24) -> tui.Frame {
+  var session = ui.Session.new((80, rows), theme)
   session.send_keys(keys, uses_alt: false)
   render(edit session, edit app)
 }
@@ -187,6 +187,46 @@ test "whatever is typed, the findings are of the table shown, and undo leads bac
   expect app.review.pricing == start
 }
 
+test "with no tariff in force, b says so and does nothing" {
+  var app = App(sample())
+  expect type_into(edit app, each("b", "fub"))
+    .text()
+    .contains("There's no tariff in force. Press f to set one.")
+  expect app.review.pricing == sample()
+}
+
+// The keys that set band 4's Rate to 1.5%, from the first cell.
+const raise_rate = "{down.repeat(3)}{right.repeat(3)}1.5\r"
+
+test "b puts back the bands and the permitted amounts, and nothing else, as one edit" {
+  var app = App(sample())
+  edits = "{raise_rate}\t{down.repeat(4)}{right}8000\r\t\t25{right}9000{right}900{right}4.01\r"
+  _ = type_into(edit app, "f{edits}")
+  edited = app.review.pricing
+  expect edited.limits
+    == Limits { smallest: 25, largest: 9_000, check_up_to: 900, easy_saving: 4.01 }
+  expect edited.bands[3].rate == 1.5 and edited.payments[4].count == 8_000
+
+  expect type_into(edit app, "b").text().contains("The table is back to the tariff in force.")
+  limits = Limits { ..edited.limits, smallest: 1, largest: 10_000 }
+  expect app.review.pricing == Pricing { ..edited, limits, bands: sample().bands }
+  _ = type_into(edit app, "u")
+  expect app.review.pricing == edited
+}
+
+test "b leaves the cursor on a band, though there are fewer" {
+  expect cursor_after("f{down.repeat(4)}aab") == "1,000.01"
+}
+
+test "a gap or an overlap refuses f, which names the lowest and keeps the tariff in force" {
+  var app = App(sample())
+  (end, fault) =
+    each(("399.99", "No band covers 400.00 to 500.00."), ("600", "2 bands cover 500.01 to 600.00."))
+  screen = type_into(edit app, "f{down}{down}{right}{end}{down}{down}9000\rf").text()
+  expect screen.contains("The tariff in force wasn't set. {fault}")
+  expect app.review.pricing.in_force?.bands == sample().bands
+}
+
 test "s lists the splits, and Esc goes back to the same cell" {
   expect has_row(screen_of(sample(), "s"), "501 6.01 500 + 1 3.01")
   expect has_row(screen_of(sample(), "s\x1b[F"), "1,000 11.00 2×500 6.00 2×500 6.00")
@@ -329,7 +369,9 @@ test "the flags and the bands that are named follow the check's limit" {
   expect screen.contains("Findings: 1 ") and findings_on(screen).ends_with(sentence)
   expect squeezed(screen_of(sample(), "{lowered}s")).contains(sentence)
 
-  restored = screen_of(sample(), "{lowered}2000\r")
+  // These findings take one row more than 24 leave them.
+  var app = App(sample())
+  restored = type_into(edit app, "{lowered}2000\r", rows: 25).text()
   expect flags_on(restored) == ["", "loss", "", "easy", "unchecked"]
   expect findings_on(restored).ends_with("Larger amounts aren't checked, in band 5.")
 }
