@@ -29,7 +29,7 @@ pub type App {
   // The only copy of the table is inside its review, so the two can't get out of step. It's frozen
   // because the whole state is copied at each key.
   pub readonly review: Frozen<Review>,
-  // Net revenue when the table was opened, in pesewas.
+  // Net revenue when the table was opened, in pesewas. It's used if there's no tariff in force.
   pub readonly opening_net: i128,
   pub cursor: Cursor = Cursor {},
   pub draft: Draft? = none,

@@ -2,6 +2,7 @@
 // It calls none of the program's functions, so that one slip can't change both.
 import random
 import ./band { Band }
+import ./in_force { InForce }
 import ./money { Cedis, Hundredths }
 import ./pricing { Limits, Pricing, Typical }
 
@@ -66,6 +67,10 @@ pub fn takings(pricing: Pricing, band: Band) -> (Int, Int) {
   }
 
   (fees, commissions)
+}
+
+pub fn net(pricing: Pricing) -> Int {
+  pricing.bands.sum(band => takings(pricing, band).0 - takings(pricing, band).1)
 }
 
 // The most that pieces save on an amount: in any number of payments, and in two or three.
@@ -171,6 +176,30 @@ pub fn small_table(seed: Int) -> Pricing {
   })
 
   Pricing { limits, bands, payments }
+}
+
+// Returns a tariff in force, as a table of its own, and a proposal that holds it. They have the
+// same payments, check limit and Easy saving. Half of the proposals are the tariff with a few
+// changes.
+pub fn small_pair(seed: Int) -> (Pricing, Pricing) {
+  var rng = random.new(seed), kept = small_table(seed)
+  while not is_covered(kept) { kept = small_table(rng.below(1_000_000)) }
+  var proposal = small_table(rng.below(1_000_000))
+  if rng.chance(0.5) {
+    (proposal.limits, proposal.bands) = (kept.limits, kept.bands)
+    for edit band in proposal.bands {
+      if rng.chance(0.3) { band = draw_band(edit rng, band.from.units, band.to.units) }
+    }
+  } else if rng.chance(0.3) {
+    // The two sides may then permit no amount in common.
+    smallest = Cedis.units(rng.between(1, proposal.limits.largest.units))
+    proposal.limits = Limits { ..proposal.limits, smallest }
+  }
+
+  (smallest, largest) = (kept.limits.smallest, kept.limits.largest)
+  proposal.in_force = InForce { smallest, largest, bands: kept.bands }
+  limits = Limits { ..proposal.limits, smallest, largest }
+  (Pricing { limits, bands: kept.bands, payments: proposal.payments }, proposal)
 }
 
 // Each number of digits is as likely as any other.

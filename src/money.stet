@@ -32,6 +32,11 @@ pub fn show_total(pesewas: i128) -> Text {
   "{sign}{pesewas.abs() / 100}.{Int(pesewas.abs() % 100).zero_pad(2)}".with_commas()
 }
 
+// As in +1,250.50. It has no sign if it's 0.
+pub fn show_change(pesewas: i128) -> Text {
+  "{if pesewas > 0 { "+" } else { "" }}{show_total(pesewas)}"
+}
+
 // As in 0.75%.
 pub fn show_rate(rate: Percent) -> Text { "{rate.text().without_trailing_zeros()}%" }
 

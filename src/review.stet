@@ -33,11 +33,18 @@ pub type Review {
   // In the same order as the table's bands.
   pub readonly bands: List<BandReview>,
   pub readonly revenue: Revenue,
+  // What the same payments bring in under the tariff in force, if there's one.
+  pub readonly revenue_in_force: Revenue?,
 }
   claim coverage.are_all_faults(@pricing, @faults)
   claim @faults.is_empty() == coverage.is_covered_once(@pricing)
   claim splits.are_all_splits(@pricing, @splits)
   claim revenue.is_total(@revenue, @pricing, @pricing.payments)
+  claim match @pricing.as_in_force() {
+    some(kept) => @revenue_in_force is some(total) and revenue.is_total(total, kept, kept.payments)
+    none => @revenue_in_force is none
+  }
+
   claim @bands.size == @pricing.bands.size
   claim every at, verdict in @bands { is_review_of(@pricing, @splits, @pricing.bands[at], verdict) }
 
@@ -49,6 +56,7 @@ pub fn Review.new(take pricing: Pricing) -> Review {
     bands: pricing.bands.map(band => review_band(pricing, faults, found, band)),
     faults,
     revenue: revenue.of(pricing, pricing.payments),
+    revenue_in_force: pricing.as_in_force().map(kept => revenue.of(kept, kept.payments)),
     splits: found,
     pricing,
   }

@@ -5,7 +5,7 @@ import extra/tui { Run, Style }
 import ./app { App, Draft }
 import ./cells { BandField, Cell, LimitField, PaymentField }
 import ./findings
-import ./money { show_total }
+import ./money { show_change, show_total }
 import ./revenue
 import ./review { Review }
 import ./splits { Split }
@@ -156,27 +156,45 @@ fn after_arrows<T: Copy + Equal>(fields: [T], field: T) -> T {
 
 fn revenue_line(app: App) {
   total = app.review.revenue
-  change = total.net() - app.opening_net
-  ui.styled_text([
-    Run {
-      text: " Net GHS {show_total(total.net())}",
-      style: if total.net() < 0 { bad } else { strong },
-    },
-    Run {
-      text: if change == 0 {
-        ""
-      } else {
-        " ({if change > 0 { "+" } else { "" }}{show_total(change)})"
+  net = Run {
+    text: " Net GHS {show_total(total.net())}",
+    style: if total.net() < 0 { bad } else { strong },
+  }
+
+  parts = "Fees {show_total(total.fees)}   Commissions {show_total(total.commissions)}"
+  if app.review.revenue_in_force is some(in_force) {
+    change = total.net() - in_force.net()
+    ui.styled_text([
+      net,
+      Run {
+        text: " ({show_change(change)} from the tariff in force)",
+        style: change_style(change),
       },
-      style: Style { color: if change > 0 { :green } else { :red } },
-    },
-    Run { text: "   Fees {show_total(total.fees)}   Commissions {show_total(total.commissions)}" },
-  ])
+    ])
+    ui.text(" {parts}")
+  } else {
+    change = total.net() - app.opening_net
+    bracket = if change == 0 { "" } else { " ({show_change(change)})" }
+    ui.styled_text([
+      net,
+      Run { text: bracket, style: change_style(change) },
+      Run { text: "   {parts}" },
+    ])
+  }
+
   if total.left_out > 0 {
     ui.text(
       " Left out, as no single band prices them: {total.left_out.with_noun("payment", "payments")}",
       style: bad,
     )
+  }
+}
+
+fn change_style(change: i128) -> Style {
+  if change == 0 {
+    muted
+  } else {
+    Style { color: if change > 0 { :green } else { :red } }
   }
 }
 

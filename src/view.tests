@@ -214,6 +214,25 @@ test "b puts back the bands and the permitted amounts, and nothing else, as one 
   expect app.review.pricing == edited
 }
 
+test "with a tariff in force, the bracket is the change from it, on the current payments" {
+  var app = App(sample())
+  expect type_into(edit app, "f").text().contains("67,750.00 (0.00 from the tariff in force)")
+  _ = type_into(edit app, raise_rate)
+  var reopened = App(app.review.pricing)
+  screen = type_into(edit reopened, "").text()
+  expect screen.contains("Net GHS 83,750.00 (+16,000.00 from the tariff in force)")
+  expect screen.contains("Fees 150,250.00   Commissions 66,500.00")
+  expect type_into(edit reopened, "\t{down.repeat(4)}{right}8000\r")
+    .text()
+    .contains("(+32,000.00 from the tariff in force)")
+}
+
+test "u takes the tariff in force away again, and U brings it back" {
+  expect screen_of(sample(), "{raise_rate}fu") == screen_of(sample(), raise_rate)
+  expect screen_of(sample(), "{raise_rate}fuU")
+    .contains("83,750.00 (0.00 from the tariff in force)")
+}
+
 test "b leaves the cursor on a band, though there are fewer" {
   expect cursor_after("f{down.repeat(4)}aab") == "1,000.01"
 }
@@ -537,4 +556,14 @@ test "each split on the screen adds up and saves what it says, and none is missi
     expect reader.saving_from(pricing, saving.cedis, cells[4]) == saving.short
     expect pesewas(cells[5]) == saving.short and reader.payments(cells[4]).size <= 3
   }
+}
+
+test "the bracket is the model's Net less that of the tariff in force" (seed: Int) {
+  (kept, proposal) = model.small_pair(seed)
+  var app = App(proposal)
+  line = squeezed(large_screen(edit app, "")[0])
+  some([net, change]) =
+    blanks(line, "Net GHS _ (_ from the tariff in force)") else panic("can't read {line}")
+  expect pesewas(net) == model.net(proposal)
+  expect pesewas(change) == model.net(proposal) - model.net(kept)
 }
