@@ -126,6 +126,58 @@ pub fn is_checked(pricing: Pricing, cedis: Int) -> Bool {
   cedis <= pricing.limits.check_up_to and fee(pricing, cedis * 100) is not none
 }
 
+pub data Difference { amount: Int, low: Int, high: Int }
+
+// It has a label, or else a rise, a cut or both.
+pub data Range {
+  from: Int,
+  to: Int,
+  label: Text = "",
+  rise: Difference? = none,
+  cut: Difference? = none,
+}
+
+// Whether the permitted amounts, or a band's permitted part, start or end just below `amount`.
+fn is_edge(pricing: Pricing, amount: Int) -> Bool {
+  (below, at) = (is_permitted(pricing, amount - 1), is_permitted(pricing, amount))
+  below != at
+    or pricing.bands.any(
+      band => (below and is_in(band, amount - 1)) != (at and is_in(band, amount))
+    )
+}
+
+fn largest_difference(cheap: Pricing, dear: Pricing, from: Int, to: Int) -> Difference? {
+  var top: Difference? = none, most = 0
+  for amount in from..=to {
+    (some(low), some(high)) = (fee(cheap, amount), fee(dear, amount)) else panic("both price it")
+    if high - low > most { (top, most) = (Difference { amount, low, high }, high - low) }
+  }
+
+  top
+}
+
+pub fn ranges(kept: Pricing, proposal: Pricing) -> List<Range> {
+  var found = List<Range>(), start = 0
+  for next in 1..=max(kept.limits.largest.units, proposal.limits.largest.units) + 1 {
+    if not is_edge(kept, next) and not is_edge(proposal, next) { continue }
+    (from, to) = (start, next - 1)
+    start = next
+    if not is_permitted(proposal, from) {
+      if is_permitted(kept, from) { found.push(Range { from, to, label: "no longer permitted" }) }
+    } else if fee(proposal, from) is none {
+      found.push(Range { from, to, label: "no fee" })
+    } else if not is_permitted(kept, from) {
+      found.push(Range { from, to, label: "newly permitted" })
+    } else {
+      rise = largest_difference(kept, proposal, from, to)
+      cut = largest_difference(proposal, kept, from, to)
+      if rise is not none or cut is not none { found.push(Range { from, to, rise, cut }) }
+    }
+  }
+
+  found
+}
+
 // Half are whole cedis, so that edges often meet the amounts that are split.
 fn draw_amount(edit rng: random.Rng, most_cedis: Int) -> Int {
   if rng.chance(0.5) { rng.between(1, most_cedis) * 100 } else { rng.between(1, most_cedis * 100) }
@@ -262,4 +314,15 @@ test "the small tables often have each case that the tests rely on" {
   expect tables.count(pricing => pricing.bands.any(band => {
     loss(pricing, band) > 0 and easiest(pricing, savings(pricing), band) is not none
   })) >= 5
+}
+
+test "the small pairs often have each kind of range, or none" {
+  lists = List.filled_by(100, seed => ranges(small_pair(seed).0, small_pair(seed).1))
+  expect lists.count(list => list.is_empty()) >= 5
+  for label in ["no longer permitted", "no fee", "newly permitted"] {
+    expect lists.count(list => list.any(range => range.label == label)) >= 5
+  }
+
+  expect lists.count(list => list.any(range => range.rise is not none and range.cut is not none))
+    >= 5
 }
