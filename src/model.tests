@@ -126,6 +126,27 @@ pub fn is_checked(pricing: Pricing, cedis: Int) -> Bool {
   cedis <= pricing.limits.check_up_to and fee(pricing, cedis * 100) is not none
 }
 
+pub fn at_risk(pricing: Pricing) -> Int {
+  var total = 0
+  for saving in savings(pricing) {
+    if saving.short < pricing.limits.easy_saving.units { continue }
+    for typical in pricing.payments {
+      if typical.amount.units == saving.cedis * 100 { total += saving.short * typical.count }
+    }
+  }
+
+  total
+}
+
+// The payments that have a fee and aren't checked for splits.
+pub fn unchecked(pricing: Pricing) -> Int {
+  pricing.payments.sum(typical => {
+    amount = typical.amount.units
+    is_tried = amount % 100 == 0 and is_checked(pricing, amount / 100)
+    if fee(pricing, amount) is none or is_tried { 0 } else { typical.count }
+  })
+}
+
 pub data Difference { amount: Int, low: Int, high: Int }
 
 // It has a label, or else a rise, a cut or both.
@@ -311,6 +332,7 @@ test "the small tables often have each case that the tests rely on" {
   expect tables.count(pricing => savings(pricing).any(saving => 0 < saving.short < saving.most))
     >= 5
   expect tables.count(pricing => savings(pricing).any(saving => saving.short == 0)) >= 5
+  expect tables.count(pricing => at_risk(pricing) > 0) >= 5
   expect tables.count(pricing => pricing.bands.any(band => {
     loss(pricing, band) > 0 and easiest(pricing, savings(pricing), band) is not none
   })) >= 5
