@@ -147,6 +147,19 @@ pub fn unchecked(pricing: Pricing) -> Int {
   })
 }
 
+// How many payments pay more, less and the same, and how many aren't compared.
+pub fn payers(kept: Pricing, proposal: Pricing) -> List<Int> {
+  signs: List<Int?> = [1, -1, 0, none]
+  signs.map(sign => proposal.payments.sum(typical => {
+    if sign_of_change(kept, proposal, typical.amount.units) == sign { typical.count } else { 0 }
+  }))
+}
+
+fn sign_of_change(kept: Pricing, proposal: Pricing, amount: Int) -> Int? {
+  (was, now) = (try fee(kept, amount), try fee(proposal, amount))
+  (now - was).sign()
+}
+
 pub data Difference { amount: Int, low: Int, high: Int }
 
 // It has a label, or else a rise, a cut or both.

@@ -1,6 +1,7 @@
 // The fee table as staff edit it. It may have gaps and overlaps until it's ready to publish.
 import json { Json }
 import ./band { Band, Charge }
+import ./coverage
 import ./in_force { InForce }
 import ./money { Amount, Cedis }
 
@@ -79,6 +80,8 @@ pub fn Pricing.as_in_force(self) -> Pricing? {
       and restored.payments == @payments
       and restored.in_force == @in_force
   }
+
+  claim if result is some(restored) { coverage.is_covered_once(restored) }
 
   kept = try @in_force
   limits = Limits { ..@limits, smallest: kept.smallest, largest: kept.largest }
