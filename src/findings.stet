@@ -84,7 +84,7 @@ fn dodge_text(dodge: Dodge) -> Text {
     + "{show(split.fee)}, which saves {show(split.saving(way))}."
 }
 
-fn range(from: Cedis, to: Cedis) -> Text {
+pub fn range(from: Cedis, to: Cedis) -> Text {
   if from == to { show(from) } else { "{show(from)} to {show(to)}" }
 }
 

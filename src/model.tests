@@ -282,10 +282,21 @@ pub fn small_pair(seed: Int) -> (Pricing, Pricing) {
     proposal.limits = Limits { ..proposal.limits, smallest }
   }
 
+  limits = Limits {
+    ..proposal.limits,
+    smallest: kept.limits.smallest,
+    largest: kept.limits.largest,
+  }
+
+  (
+    Pricing { limits, bands: kept.bands, payments: proposal.payments },
+    with_in_force(proposal, kept),
+  )
+}
+
+pub fn with_in_force(proposal: Pricing, kept: Pricing) -> Pricing {
   (smallest, largest) = (kept.limits.smallest, kept.limits.largest)
-  proposal.in_force = InForce { smallest, largest, bands: kept.bands }
-  limits = Limits { ..proposal.limits, smallest, largest }
-  (Pricing { limits, bands: kept.bands, payments: proposal.payments }, proposal)
+  Pricing { ..proposal, in_force: InForce { smallest, largest, bands: kept.bands } }
 }
 
 // Each number of digits is as likely as any other.
