@@ -1,5 +1,7 @@
 // The state of the editor, and what the user can do to it. It knows nothing about keys or files.
 import ./cells { BandField, Cell, LimitField, PaymentField, Refusal }
+import ./changes
+import ./comparison
 import ./coverage
 import ./findings
 import ./in_force { InForce }
@@ -38,6 +40,8 @@ pub type App {
   pub save_failure: Text? = none,
   // The selected row in the list of splits, while that's open.
   pub split_row: Size? = none,
+  // The comparison's lines, while that's open. No key edits the table then.
+  pub comparison: Frozen<List<Text>>? = none,
   // The tables that undo and redo go to, with the nearest last.
   earlier: List<Frozen<Pricing>> = [],
   undone: List<Frozen<Pricing>> = [],
@@ -155,6 +159,11 @@ pub fn App.go_back_to_in_force(edit self) {
 pub fn App.open_splits(edit self) {
   from = @review.pricing.bands.get(@cursor.band)?.from else 0
   @split_row = @review.splits.find_where(split => Cedis(split.cedis) >= from) else 0
+}
+
+pub fn App.open_comparison(edit self) {
+  found = comparison.of(@review) else return @refuse(nothing_in_force)
+  @comparison = Frozen.of(changes.lines(found))
 }
 
 pub fn App.undo(edit self) {

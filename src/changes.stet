@@ -6,6 +6,8 @@ import ./money { show, show_change, show_total }
 import ./pricing { Limits }
 import ./ranges { Difference, Range }
 
+pub const heading = "The proposal compared with the tariff in force (all sums in GHS)"
+
 // What a screen of 80 columns has room for, inside a border and beside a scroll bar.
 const widest_table = 75
 

@@ -4,6 +4,7 @@ import extra/term_ui as ui
 import extra/tui { Run, Style }
 import ./app { App, Draft }
 import ./cells { BandField, Cell, LimitField, PaymentField }
+import ./changes
 import ./findings
 import ./money { show_change, show_total }
 import ./revenue
@@ -44,9 +45,11 @@ pub fn show(edit app: App) {
   if ui.is_pressed(:char('U')) { app.redo() }
   if ui.is_pressed(:char('f')) { app.set_in_force() }
   if ui.is_pressed(:char('b')) { app.go_back_to_in_force() }
+  if ui.is_pressed(:char('c')) { app.open_comparison() }
   if ui.is_pressed(:char('s')) { app.open_splits() }
   if ui.is_pressed(:char('q')) { ui.quit() }
   if app.split_row is some(row) { splits_dialog(edit app, row) }
+  if app.comparison is some(lines) { comparison_dialog(edit app, lines) }
 }
 
 // Letters are commands. Any symbol starts a value, so that ,5 is refused and not taken for 5.
@@ -100,7 +103,7 @@ fn footer(app: App) {
       ui.label("")  // The footer keeps its height, so that the panes don't move.
     } else {
       key_line(pane_keys())
-      key_line([("f", "set tariff in force"), ("b", "back to it")])
+      key_line([("f", "set tariff in force"), ("b", "back to it"), ("c", "compare")])
       key_line([
         ("u/U", "undo/redo"),
         ("s", "splits"),
@@ -403,4 +406,14 @@ fn split_text(split: Split, column: Size) -> Text {
     4 => if split.short is some(way) { " {findings.pieces(way)}" } else { "" }
     else => if split.short is some(way) { money.show(split.saving(way)) } else { "" }
   }
+}
+
+fn comparison_dialog(edit app: App, lines: Frozen<List<Text>>) {
+  ui.dialog("comparison", changes.heading, width: :fill, height: :fill, () => {
+    ui.scroll_list("comparison", lines.size, at => ui.text(lines[at]))
+    key_line([("↑↓ PgUp PgDn Home End", "scroll"), ("Esc", "back")])
+    if ui.is_pressed(:escape) or ui.is_pressed(:char('c')) or ui.is_pressed(:char('q')) {
+      app.comparison = none
+    }
+  })
 }

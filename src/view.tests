@@ -187,9 +187,9 @@ test "whatever is typed, the findings are of the table shown, and undo leads bac
   expect app.review.pricing == start
 }
 
-test "with no tariff in force, b says so and does nothing" {
+test "with no tariff in force, b and c say so and do nothing" {
   var app = App(sample())
-  expect type_into(edit app, each("b", "fub"))
+  expect type_into(edit app, each("b", "c", "fub", "fuc"))
     .text()
     .contains("There's no tariff in force. Press f to set one.")
   expect app.review.pricing == sample()
@@ -244,6 +244,19 @@ test "a gap or an overlap refuses f, which names the lowest and keeps the tariff
   screen = type_into(edit app, "f{down}{down}{right}{end}{down}{down}9000\rf").text()
   expect screen.contains("The tariff in force wasn't set. {fault}")
   expect app.review.pricing.in_force?.bands == sample().bands
+}
+
+test "c opens the comparison, no key edits the table behind it, and Esc goes back to the same cell" {
+  expect has_row(screen_of(sample(), "f{raise_rate}c"), "Net 67,750.00 83,750.00 +16,000.00")
+  keys = "f{raise_rate}\t{down}"
+  expect screen_of(sample(), "{keys}c{down}\tuUbfadjs5\r\x1b[200~5\x1b[201~\x1b")
+    == screen_of(sample(), keys)
+  expect cursor_after("{keys}c{down}\x1b") == "55.00"
+}
+
+test "the comparison is of the table as it is each time that it's opened" {
+  expect screen_of(sample(), "f{raise_rate}c\x1bbc").contains("No fee changes.")
+  expect screen_of(sample(), "f{raise_rate}bc\x1buc").contains("largest rise 5.00")
 }
 
 test "s lists the splits, and Esc goes back to the same cell" {
@@ -566,4 +579,26 @@ test "the bracket is the model's Net less that of the tariff in force" (seed: In
     blanks(line, "Net GHS _ (_ from the tariff in force)") else panic("can't read {line}")
   expect pesewas(net) == model.net(proposal)
   expect pesewas(change) == model.net(proposal) - model.net(kept)
+}
+
+test "at 80 by 24, scrolling shows all of the comparison, with figures of any length" (
+  seed: Int,
+  other_seed: Int,
+) {
+  var kept = model.wide_table(seed)
+  kept.limits.largest = kept.bands.map(band => band.to).max() else panic("it has bands")
+  var app = App(model.with_in_force(model.wide_table(other_seed), kept))
+  var session = ui.Session.new((80, 24), theme), screens = List<Text>()
+  session.send_keys("c")
+  loop {
+    screen = squeezed(render(edit session, edit app).text().replace("┃", " "))
+    if screens.last() == screen { break }
+    screens.push(screen)
+    session.send_keys(down.repeat(10))
+  }
+
+  // changes.tests checks these lines against the model.
+  for line in app.comparison else panic("it's open") {
+    expect screens.any(screen => screen.contains(squeezed(line)))
+  }
 }
