@@ -1,4 +1,4 @@
-// Puts a comparison into words.
+// Puts a comparison into words, which are the same on the screen and in the export.
 import unicode
 import ./comparison { Comparison, Payers, Side }
 import ./findings
@@ -22,6 +22,8 @@ pub fn lines(found: Comparison) -> List<Text> {
 
   text.lines().map(line => Text(line))
 }
+
+pub fn report(found: Comparison) -> Text { "{heading}\n\n{lines(found).join("\n")}\n" }
 
 fn totals(before: Side, after: Side) -> Text {
   rows: List<List<Text>> = [

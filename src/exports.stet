@@ -1,6 +1,9 @@
-// Writes the tariff and the review list into the user's folder. Each returns what to tell the user.
+// Writes the tariff, the review list and the comparison into the user's folder. Each returns what
+// to tell the user.
 import io
 import ./app { Notice }
+import ./changes
+import ./comparison
 import ./coverage
 import ./findings
 import ./pricing { Pricing }
@@ -45,6 +48,29 @@ pub fn write_review(folder: Path, file: TableFile, review: Review) -> Notice {
 
   if refusal_if_stale(folder, file) is some(refusal) { return refusal }
   write(folder, "review.txt", findings.report(review))
+}
+
+// This too is written despite gaps and overlaps.
+pub fn write_changes(folder: Path, file: TableFile, review: Review) -> Notice {
+  claim before write(_, _, _) { TableFile.check_unchanged(file, folder) returned _ }
+  claim TableFile.check_unchanged called
+  claim if review.pricing.in_force is not none {
+    after TableFile.check_unchanged(_, _) returned _ { write called }
+  }
+
+  claim before write(into, name, contents) {
+    into == folder
+      and name == "changes.txt"
+      and comparison.of(review) is some(found)
+      and contents == changes.report(found)
+  }
+
+  claim (result is :done(_)) == (io.save returned _)
+  claim never uses files except [TableFile.check_unchanged, write]
+
+  if refusal_if_stale(folder, file) is some(refusal) { return refusal }
+  found = comparison.of(review) else return :refused(app.nothing_in_force)
+  write(folder, "changes.txt", changes.report(found))
 }
 
 // The exports that are there may be of a newer table than this editor's.

@@ -18,6 +18,7 @@ import ./view
 claim never uses files except [
   exports.write_tariff,
   exports.write_review,
+  exports.write_changes,
   TableFile.load,
   TableFile.save,
 ]
@@ -77,6 +78,10 @@ fn handle_files(folder: Path, edit state: State) {
     into == folder and file == old state.file and exported.pricing == old state.app.review.pricing
   }
 
+  claim before exports.write_changes(into, file, exported) {
+    into == folder and file == old state.file and exported.pricing == old state.app.review.pricing
+  }
+
   edit app = state.app
   if ui.is_pressed(:char('t')) {
     app.notice = exports.write_tariff(folder, state.file, app.review.pricing)
@@ -84,6 +89,10 @@ fn handle_files(folder: Path, edit state: State) {
 
   if ui.is_pressed(:char('r')) {
     app.notice = exports.write_review(folder, state.file, app.review)
+  }
+
+  if view.is_export_of_changes_pressed(app) {
+    app.notice = exports.write_changes(folder, state.file, app.review)
   }
 
   if not state.is_saved() and ui.every("save", save_interval) { state.save(folder) }

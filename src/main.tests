@@ -4,6 +4,8 @@ import sockets { FakeSignals }
 import system { FakeDisk, FakeEnv, FakeLog, FakeStdin, FakeStdout }
 import tasks
 import unix { FakeTerminal }
+import ./changes
+import ./comparison
 import ./findings
 import ./model
 import ./money
@@ -286,7 +288,8 @@ test "nothing is exported while table.json is there and can't be read" {
   var editor = Editor()
   _ = editor.wait()
   Fs.denied = ["fees/table.json"]
-  expect editor.press(each("t", "r")).contains("Not exported: table.json can't be read")
+  expect editor.press(each("t", "r", "x", "fx", "fcx"))
+    .contains("Not exported: table.json can't be read")
   expect Fs.files.keys() == ["fees/table.json"]
 }
 
@@ -295,7 +298,7 @@ test "nothing is exported if table.json has become a pipe" {
   var editor = Editor()
   io.make_folders("fees")
   file_details.make_pipe("fees/table.json", 0x180)
-  expect editor.press(each("t", "r")).contains("Not exported: table.json can't be read")
+  expect editor.press(each("t", "r", "fx")).contains("Not exported: table.json can't be read")
 }
 
 test "an edit that isn't saved yet is exported, and so is a table whose file has gone" {
@@ -325,9 +328,52 @@ test "a save that failed, at whichever step, doesn't stop an export" {
   expect editor.press(each("t", "r")).contains("Exported")
 }
 
+test "with no tariff in force, b, c and x say so and write nothing, even after an export" {
+  run_as_written()
+  var editor = Editor()
+  _ = editor.wait()
+  _ = editor.press(each("", "t", "fu"))
+  before = Fs.files
+  expect editor.press(each("b", "c", "x"))
+    .contains("There's no tariff in force. Press f to set one.")
+  _ = editor.wait()
+  expect Fs.files == before and not io.exists("fees/changes.txt")
+}
+
+test "x exports from the table or the comparison, but not from a value or the list of splits" {
+  run_as_written()
+  var editor = Editor()
+  expect not editor.press(each("f2x\x1b", "fsxs")).contains("Exported")
+    and not io.exists("fees/changes.txt")
+  expect editor.press(each("x", "cx")).contains("Exported fees/changes.txt")
+  expect io.read_text("fees/changes.txt").contains("No fee changes.")
+}
+
+test "a colleague's tariff in force stops each export, and that's the reason though I have none" {
+  run_as_written()
+  var mine = Editor()
+  _ = mine.wait()
+  var colleague = Editor()
+  _ = colleague.press("fx")
+  expect save_or_print("fees", edit colleague.state)
+  theirs = Fs.files
+  expect mine.press(each("x", "t", "r", "fcx")).contains(stale)
+  expect theirs.has("fees/changes.txt") and Fs.files == theirs
+}
+
+test "the other two exports are the same with a tariff in force as without" {
+  run_as_written()
+  var editor = Editor()
+  _ = editor.press("f{raise_fee}tr")
+  plain = Pricing { ..editor.state.app.review.pricing, in_force: none }
+  expect io.read_text("fees/tariff.txt") == tariff.text(plain)
+  expect io.read_text("fees/review.txt") == findings.report(Review(plain))
+}
+
 table Export | key: Str | path: Str {
   tariff     | "t"      | "fees/tariff.txt"
   review     | "r"      | "fees/review.txt"
+  changes    | "x"      | "fees/changes.txt"
 }
 
 type Who = Int where 0 <= it <= 1
@@ -355,7 +401,12 @@ fn Editor.expect_export(edit self, export: Export, seen: List<u8>?) {
     expect screen.contains(stale) and Fs.files == before
   } else {
     review = @state.app.review
-    text = if export is :tariff { tariff.text(review.pricing) } else { findings.report(review) }
+    text = match export {
+      :tariff => tariff.text(review.pricing)
+      :review => findings.report(review)
+      :changes => changes.report(comparison.of(review) else panic("there's a tariff in force"))
+    }
+
     expect screen.contains("Exported") and Fs.files[export.path] == text
   }
 }
@@ -364,7 +415,8 @@ test "whatever two editors do, one exports unless the file isn't as it last saw 
   events: [Event; 12],
 ) {
   run_as_written()
-  TableFile.new().save("fees", model.awkward_table())
+  start = model.with_in_force(model.awkward_table(), model.awkward_table())
+  TableFile.new().save("fees", start)
   var editors = [Editor(), Editor()], seen = [table_on_disk(), table_on_disk()]
   for at, event in events {
     if event is :change_fee(who) | :change_fee_and_save(who) {
@@ -391,7 +443,7 @@ test "whatever two editors do, one exports unless the file isn't as it last saw 
         Fs.denied = []
       }
       :remove_table => io.remove("fees/table.json")
-      :replace_table => io.save("fees/table.json", json.encode(model.awkward_table()))
+      :replace_table => io.save("fees/table.json", json.encode(start))
     }
   }
 }
@@ -463,6 +515,7 @@ table Keystroke | bytes: Str {
   undo          | "u"
   set_in_force  | "f"
   go_back       | "b"
+  compare       | "c"
 }
 
 // Returns the table that's saved after these keys, which arrive `pause` apart.

@@ -87,13 +87,8 @@ fn type_in_draft(edit app: App, event: tui.Event) -> Bool {
 
 fn footer(app: App) {
   ui.column(padding: (1, 0), () => {
-    if app.save_failure is some(reason) { ui.text("Not saved: {reason}", style: bad) }
-    match app.notice {
-      some(:done(message)) => ui.text(message, style: Style { color: :green })
-      some(:refused(message)) => ui.text(message, style: bad)
-      none => ui.label(focused_cell(app)?.hint() else "", style: muted)
-    }
-
+    messages(app)
+    if app.notice is none { ui.label(focused_cell(app)?.hint() else "", style: muted) }
     if app.draft is some(draft) {
       ui.styled_text([
         Run { text: "{draft.cell.title()}: " },
@@ -103,7 +98,12 @@ fn footer(app: App) {
       ui.label("")  // The footer keeps its height, so that the panes don't move.
     } else {
       key_line(pane_keys())
-      key_line([("f", "set tariff in force"), ("b", "back to it"), ("c", "compare")])
+      key_line([
+        ("f", "set tariff in force"),
+        ("b", "back to it"),
+        ("c", "compare"),
+        ("x", "export changes"),
+      ])
       key_line([
         ("u/U", "undo/redo"),
         ("s", "splits"),
@@ -113,6 +113,15 @@ fn footer(app: App) {
       ])
     }
   })
+}
+
+fn messages(app: App) {
+  if app.save_failure is some(reason) { ui.text("Not saved: {reason}", style: bad) }
+  match app.notice {
+    some(:done(message)) => ui.text(message, style: Style { color: :green })
+    some(:refused(message)) => ui.text(message, style: bad)
+    none => {}
+  }
 }
 
 fn pane_keys() -> List<(Str, Str)> {
@@ -411,9 +420,22 @@ fn split_text(split: Split, column: Size) -> Text {
 fn comparison_dialog(edit app: App, lines: Frozen<List<Text>>) {
   ui.dialog("comparison", changes.heading, width: :fill, height: :fill, () => {
     ui.scroll_list("comparison", lines.size, at => ui.text(lines[at]))
-    key_line([("↑↓ PgUp PgDn Home End", "scroll"), ("Esc", "back")])
+    messages(app)
+    key_line([("↑↓ PgUp PgDn Home End", "scroll"), ("x", "export changes"), ("Esc", "back")])
     if ui.is_pressed(:escape) or ui.is_pressed(:char('c')) or ui.is_pressed(:char('q')) {
       app.comparison = none
     }
   })
+}
+
+// The key works in the comparison too, though a dialog keeps keys from the shortcuts outside it.
+pub fn is_export_of_changes_pressed(app: App) -> Bool {
+  if app.comparison is none { return ui.is_pressed(:char('x')) }
+  var is_pressed = false
+  ui.intercept_keys(event => {
+    is_pressed = event is :key(:char('x'), :plain)
+    is_pressed
+  })
+
+  is_pressed
 }

@@ -46,6 +46,11 @@ test "the screen shows revenue, the bands, the payments and the findings" {
   expect screen.contains("Loss: Band 2") and screen.contains("Easily avoided: Band 4")
 }
 
+test "at 80 by 24, the keys for the tariff in force are shown, with one or without" {
+  expect screen_of(sample(), each("", "f{raise_rate}"))
+    .contains("f set tariff in force  b back to it  c compare  x export changes")
+}
+
 test "the arrows and Tab move between cells" {
   expect cursor_after("") == "1.00"
   expect cursor_after("{down}{right}") == "250.00"
@@ -103,7 +108,7 @@ test "a value has the same effect with or without Backspace first" (choices: [u8
 }
 
 test "a stray letter or space starts no value, and nor does a paste into the list of splits" {
-  expect screen_of(sample(), each("x", " ", "s\x1b[200~5\x1b[201~s")) == screen_of(sample(), "")
+  expect screen_of(sample(), each("z", " ", "s\x1b[200~5\x1b[201~s")) == screen_of(sample(), "")
 }
 
 test "Esc drops what was typed" {
