@@ -586,7 +586,7 @@ test "the bracket is the model's Net less that of the tariff in force" (seed: In
   expect pesewas(change) == model.net(proposal) - model.net(kept)
 }
 
-test "at 80 by 24, scrolling shows all of the comparison, with figures of any length" (
+test "at 80 by 24, the bracket and all of the comparison can be read, with figures of any length" (
   seed: Int,
   other_seed: Int,
 ) {
@@ -594,6 +594,13 @@ test "at 80 by 24, scrolling shows all of the comparison, with figures of any le
   kept.limits.largest = kept.bands.map(band => band.to).max() else panic("it has bands")
   var app = App(model.with_in_force(model.wide_table(other_seed), kept))
   var session = ui.Session.new((80, 24), theme), screens = List<Text>()
+  total = app.review.revenue
+  change = total.net() - (app.review.revenue_in_force else panic("there's one")).net()
+  expect squeezed(render(edit session, edit app).text()).starts_with(
+    "Net GHS {show_total(total.net())} ({show_change(change)} from the tariff in force) "
+      + "Fees {show_total(total.fees)} Commissions {show_total(total.commissions)} "
+  )
+
   session.send_keys("c")
   loop {
     screen = squeezed(render(edit session, edit app).text().replace("┃", " "))

@@ -71,5 +71,15 @@ fn main() {
       ("r", "Exported"),
     ])
     expect_in("{folder}/review.txt", "Larger amounts aren't checked, in band 5.")
+
+    // Every permitted amount is compared, at the largest limits, with a tariff from an earlier run.
+    edit_table(folder, [("f", "(0.00 from the tariff in force)")])
+    edit_table(folder, [
+      ("{"\x1b[B".repeat(4)}{"\x1b[C".repeat(4)}4000\r", "4,000.00"),
+      ("c", "largest rise 3,980.00 at 799,999.00, from 20.00 to 4,000.00"),
+      ("x", "Exported"),
+      ("\x1b", "Findings"),
+    ])
+    expect_in("{folder}/changes.txt", "largest rise 3,980.00 at 799,999.00")
   })
 }
