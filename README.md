@@ -6,6 +6,8 @@ A full-screen terminal editor for a mobile wallet's fee table, in Ghana cedis. A
 - bands where the agent's commission is more than the fee
 - whole-cedi amounts that a customer could send more cheaply in pieces
 
+It also compares the table, as a proposal, with the tariff in force.
+
 ## Running it
 
     stet build -o tmp/feebands
@@ -22,12 +24,16 @@ The argument is a folder. The table is saved there as table.json whenever it cha
 | a, d | Add or delete a band or a typical payment |
 | j | Join the selected band's neighbors to it, after you've moved one of its ends |
 | u, U | Undo, redo |
+| f | Keep the bands, with Smallest and Largest, as the tariff in force |
+| b | Put the tariff in force back into the table |
+| c | Compare the table with the tariff in force. Esc closes the comparison |
 | s | List every amount that's cheaper in pieces |
 | t | Export the customer tariff, as tariff.txt |
 | r | Export the list of loss-making and easily avoided bands, as review.txt |
+| x | Export the comparison, as changes.txt |
 | q | Quit |
 
-Both exports are refused if something else has changed table.json since this editor last read or saved it, or if it's there and can't be read. Quit and open it again. A missing table.json, or a save that failed for a reason such as a full disk, doesn't stop an export. A change in the instant between the check and the export may be missed.
+Every export is refused if something else has changed table.json since this editor last read or saved it, or if it's there and can't be read. Quit and open it again. A missing table.json, or a save that failed for a reason such as a full disk, doesn't stop an export. A change in the instant between the check and the export may be missed.
 
 In the sample, band 2 loses money. Press Down, then Right five times, and type `.5` and Enter. Its flag goes, and net revenue rises by 4,300.00.
 
@@ -36,6 +42,16 @@ A fee is the band's flat charge plus its rate of the amount, up to its cap. A co
 Splits are checked up to 2,000 cedis at first, and you can raise that to 10,000, where a change takes about half a second. A band with no other flag has `unchecked` if it holds a permitted whole-cedi amount that's above the limit, or in an overlap. The findings, the list of splits and review.txt name every band that holds one above the limit, flagged or not.
 
 **Pieces are whole cedis, so a saving that needs pesewas in its pieces isn't found.** That can happen when bands end in .99. With a fee of 1.00 up to 99.99 and 1.26% from 100 to 199.99, no band is called easily avoided, though 199 sent as 99.50 twice saves 0.51.
+
+## Comparing a proposal
+
+Press f while the table holds today's fees, and then edit it. The tariff in force is saved with the table, and the bracket beside Net is now the change from its Net. Both sides use the current typical payments, check limit and Easy saving. The comparison, which scrolls if it's long, has:
+
+- Fees, Commissions, Net and Fees at risk on each side. Fees at risk are what the typical payments would save in two or three payments, where that's at least the Easy saving. Payments that have pesewas or are above the check limit aren't checked for this, and their number is given.
+- How many typical payments pay more, less and the same.
+- Each range of amounts that changes, with its largest rise and cut. Every pesewa counts here, whatever the check limit.
+
+In the sample, press f, set band 4's Rate to 1.5% and press c. Net rises by 16,000.00, but so do Fees at risk, so customers could avoid all of the gain.
 
 ## What's proved
 
@@ -65,19 +81,30 @@ Beyond that, the words and figures on the screen and in review.txt are only test
 
 Writing a sum or a rate in digits, lining up the columns, and the lines above and below the rows are only tested.
 
+**The tariff in force, and the comparison**
+- Each amount that the tariff in force permits is in exactly one of its bands. That's checked whenever one is set or loaded, and the check is proved to refuse just those with a gap or an overlap.
+- Setting it keeps the table's bands, Smallest and Largest, or changes nothing if the table has a gap or an overlap. No other edit changes it, apart from undo and redo.
+- Each side's Fees and Commissions are its revenue, as above, on the current typical payments.
+- Each typical payment is counted exactly once, as paying more, less or the same by its two fees, or as not compared if it lacks one.
+- Every amount whose fee changes, or that only one side permits, is in exactly one listed range, and the ranges are in order.
+- "No longer permitted", "no fee" and "newly permitted" are true of every amount in their range.
+- Any other range has a rise or a cut. Each gives the two sides' fees on an amount in the range. None in the range is larger, and none as large is at a lower amount. A range that has no rise or no cut listed has none.
+
+These are only tested: Fees at risk, the payments not checked, where ranges are divided, which key does what, going back with b, and the words and figures in the bracket, on the screen and in changes.txt.
+
 **Files**
-- Both exports are made from the table that's being edited, saved or not. An export or a save counts as done exactly when its write succeeded.
-- Neither export is written until a check has passed. It passes exactly when the file is missing, or is read and holds something that the editor has on record as its own.
+- Every export is made from the table that's being edited, saved or not. An export or a save counts as done exactly when its write succeeded.
+- No export is written until a check has passed. It passes exactly when the file is missing, or is read and holds something that the editor has on record as its own.
 - The editor's closing step saves an edited table once more, or else prints it.
-- Only loading, saving and the two exports touch files.
+- Only loading, saving and the three exports touch files.
 
 These are only tested: which path is written or checked, keeping that record, the words of a refusal, the text that's saved or printed, not saving over someone else's file, and that quitting, Ctrl-C and SIGTERM reach the closing step.
 
 ## What's only tested
 
-- **What people read.** On generated tables of up to about 25 cedis, tests read the screen and both exports back, and check their figures against a slow, plain model, src/model.tests. On generated tables with figures of any length, at 80 to 130 columns, they check that the selected band's flags, Net and cursor value are shown in full. The digits of larger figures, and the wording of gaps and overlaps, have examples.
+- **What people read.** On generated tables of up to about 25 cedis, tests read the screen and the exports back, and check their figures against a slow, plain model, src/model.tests. On generated tables with figures of any length, at 80 to 130 columns, they check that the selected band's flags, Net and cursor value are shown in full. At 80 by 24, they check the same of the bracket and the whole comparison. The digits of larger figures, and the wording of gaps and overlaps, have examples.
 - **Ties.** Between splits, one goes to the fewest payments. Between a band's easy splits, it goes to the lowest amount.
-- **Editing.** Generated edits, undos and redos are compared with a plain list of tables. Generated keys have to do the same whether they arrive together or one by one. What each key does, typed values, and adding and joining bands have examples.
+- **Editing.** Generated edits, including f and b, undos and redos are compared with a plain list of tables. Generated keys have to do the same whether they arrive together or one by one. What each key does, typed values, and adding and joining bands have examples.
 - **Saving.** Tests try a failing disk and a power cut at each step, two editors at once, signals, retries, and printing a table that can't be saved. Two editors take turns, but another program's write in the instant before a save can be lost.
 - **Exporting beside someone else.** Two editors take generated turns to edit, save, reopen and export, while the file is removed, replaced or unreadable. Each export has to be refused exactly when the file is there and isn't as that editor last saw it.
 
