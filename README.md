@@ -88,7 +88,7 @@ Writing a sum or a rate in digits, lining up the columns, and the lines above an
 - Each typical payment is counted exactly once, as paying more, less or the same by its two fees, or as not compared if it lacks one.
 - Every amount whose fee changes, or that only one side permits, is in exactly one listed range, and the ranges are in order.
 - "No longer permitted", "no fee" and "newly permitted" are true of every amount in their range.
-- Any other range has a rise or a cut. Each gives the two sides' fees on an amount in the range. None in the range is larger, and none as large is at a lower amount. A range that has no rise or no cut listed has none.
+- Any other range has a rise or a cut. Each gives the two sides' fees on an amount in the range. None in the range is larger, and none as large is at a lower amount. If any fee in it goes up, a rise is given, and if any goes down, a cut.
 
 These are only tested: Fees at risk, the payments not checked, where ranges are divided, which key does what, going back with b, and the words and figures in the bracket, on the screen and in changes.txt.
 
