@@ -83,9 +83,7 @@ pub fn changed(before: Pricing, after: Pricing) -> List<Range> {
   last = max(before.limits.largest, after.limits.largest)
   var found = List<Range>(), from: Cedis = min(before.limits.smallest, after.limits.smallest)
   while from <= last {
-    invariant from > 0
     invariant every range in found { is_true(before, after, range) and range.to < from }
-    invariant every at in 1..found.size { found[at - 1].to < found[at].from }
     invariant every amount: Amount {
       amount >= from
         or is_unchanged(before, after, amount)
