@@ -401,6 +401,9 @@ fn Editor.expect_export(edit self, export: Export, seen: List<u8>?) {
     expect screen.contains("Not exported: table.json can't be read") and Fs.files == before
   } else if on_disk is not none and on_disk != seen {
     expect screen.contains(stale) and Fs.files == before
+  } else if export is :changes and @state.app.review.pricing.in_force is none {
+    // An editor that opens after the table is removed starts from the sample.
+    expect screen.contains("There's no tariff in force.") and Fs.files == before
   } else {
     review = @state.app.review
     text = match export {
