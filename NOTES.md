@@ -1,13 +1,13 @@
 # Notes
 
 ## Open questions
-None.
+- May a Step take a fee above a Cap that isn't a multiple of it? The ticket for Steps rounds up after the cap, so a Cap of 0.53 and a Step of 0.10 would charge 0.60. That breaks rule 4, which the ticket doesn't mention, so the fee stops at 0.53 and the agent still needs change. A Cap that's a multiple of the Step avoids this.
 
 ## Rules that must always hold
 1. A tariff is exported only if every permitted amount, to the pesewa, is in exactly one band.
 2. Each reported split adds up to the original amount, and really costs less after rounding.
 3. No checked amount that's cheaper in whole-cedi pieces goes unreported.
-4. A fee is a whole number of pesewas, and is never above its band's cap.
+4. A fee is a whole number of pesewas, and is never above its band's cap, even with a Step.
 5. A band is called loss-making exactly when the agent gets more than the fee on some permitted amount in it.
 6. Revenue and findings are always those of the table on the screen.
 7. My edits aren't lost without my being told, and a file that can't be read, or that someone else has changed, isn't overwritten. The one limit is that another program's write in the instant before a save may be lost.
@@ -16,6 +16,8 @@ None.
 10. No amount's fee changes without its range being listed in the comparison. Each rise or cut is real, and none in its range is larger.
 11. The tariff in force has each of its permitted amounts in exactly one band. Only f, undo and redo change it.
 12. Every typical payment is counted exactly once, as paying more, less or the same, or as not compared.
+13. A Step never lowers a fee, and adds less than one Step to it.
+14. A customer who follows the tariff's words gets the fee that's charged, on every amount.
 
 ## Other rules
 - A band includes both its ends, and amounts go by pesewas, so 1 to 50 and 51 to 100 leave a gap.
@@ -42,6 +44,13 @@ None.
 - The tariff shows no commissions or payment counts.
 - A failed save is shown and tried again. An edited table is saved once more at the end, in case its file has gone. If that fails, as when another editor has changed the file since, the table is printed and the exit code is 1, unless a signal ended the run. That holds even if the other editor carried on from my saved table.
 - Undo goes back as far as the start of the run.
+
+### Steps
+- A band's Step is 0.05, 0.10 or none, and is one of its charges. Any other typed value, even 0, is refused with "Type 0.05 or 0.10, or leave it empty." Any other saved one, in the table or the tariff in force, is refused on opening.
+- The whole fee, flat charge included, is worked out to the nearest pesewa. It then goes up to the next multiple of the Step, unless it's already one, or to the cap if that's lower. So a free payment stays free. A Step doesn't round a commission.
+- A band that's saved without a Step has none, and so do the sample's.
+- A tariff row whose fee is the same throughout, after its Step, gives just that fee. Any other row with a Step says what it's rounded up to. Only a tariff with such a row says which rounding comes first.
+- At 80 by 24, the sample's bands fit without scrolling sideways.
 
 ### The tariff in force
 - It's the bands, commissions included, with Smallest and Largest. It has no typical payments, check limit or Easy saving of its own, so both sides use the table's.
