@@ -1,6 +1,6 @@
 // A range of amounts, with what the customer pays and what the agent gets for a payment in it.
 import json { Json }
-import ./money { Amount, Cedis, Percent }
+import ./money { Amount, Cedis, Percent, Step }
 
 // Both ends of the range are in the band.
 pub data Band {
@@ -9,6 +9,7 @@ pub data Band {
   flat: Amount = 0,
   rate: Percent = 0,
   cap: Amount? = none,
+  step: Step? = none,
   agent_flat: Amount = 0,
   agent_rate: Percent = 0,
 } where from <= to, "a band can't end before it starts"
@@ -33,14 +34,35 @@ pub fn Band.has_whole_cedi(self, from: Cedis, to: Cedis) -> Bool {
   @has(Cedis(highest)) and from <= Cedis(highest)
 }
 
-// The cap limits the whole fee, including the flat charge.
+// The cap limits the whole fee, including the flat charge and what the Step adds.
 pub fn Band.fee(self, amount: Amount) -> Charge {
-  claim result <= @flat + money.share(amount, @rate)
+  claim result <= @uncapped_fee(amount)
   claim if @cap is some(cap) { result <= cap }
-  claim result == @flat + money.share(amount, @rate) or (@cap is some(cap) and result == cap)
+  claim result == @uncapped_fee(amount) or (@cap is some(cap) and result == cap)
 
-  uncapped = @flat + money.share(amount, @rate)
+  uncapped = @uncapped_fee(amount)
   if @cap is some(cap) { min(uncapped, cap) } else { uncapped }
+}
+
+fn Band.uncapped_fee(self, amount: Amount) -> Charge {
+  claim match @step {
+    some(step) =>
+      result.units % step.units == 0 and 0 <= result - @flat - money.share(amount, @rate) < step
+    none => result == @flat + money.share(amount, @rate)
+  }
+
+  nearest = @flat + money.share(amount, @rate)
+  if @step is some(step) { Cedis.units(nearest.units.round_up(step.units)) } else { nearest }
+}
+
+// A Step never lowers a fee, adds less than one Step, and leaves a free payment and the agent
+// alone.
+pub proof fn step_adds_little(band: Band, step: Step, amount: Amount) {
+  spec plain = Band { ..band, step: none }
+  spec stepped = Band { ..band, step }
+  claim plain.fee(amount) <= stepped.fee(amount) < plain.fee(amount) + step
+  claim if plain.fee(amount) == 0 { stepped.fee(amount) == 0 }
+  claim stepped.commission(amount) == plain.commission(amount)
 }
 
 pub fn Band.commission(self, amount: Amount) -> Charge {
@@ -59,4 +81,22 @@ test "a fee is the flat charge plus the rounded percentage, up to the cap" {
 test "the cap doesn't limit the commission" {
   band = Band { from: 1, to: 5000, rate: 1, cap: 10, agent_flat: 0.1, agent_rate: 0.4 }
   expect band.commission(5000) == 20.1
+}
+
+test "a Step rounds up the whole fee, once that's been rounded to the nearest pesewa" {
+  band = Band { from: 0, to: 250, rate: 1, step: 0.1 }
+  expect band.fee(60.49) == 0.6 and band.fee(60.5) == 0.7 and band.fee(0.49) == 0
+  expect Band { ..band, step: 0.05 }.fee(60.5) == 0.65
+  expect Band { ..band, flat: 0.03 }.fee(55) == 0.6
+}
+
+test "a Step doesn't take a fee above the cap" {
+  band = Band { from: 1, to: 250, rate: 1, cap: 0.53, step: 0.1 }
+  expect band.fee(each(41, 50)) == 0.5
+  expect band.fee(each(51, 53, 250)) == 0.53
+}
+
+test "the largest fee can have a Step" {
+  band = Band { from: 1, to: 1_000_000, flat: 1_000_000, rate: 100, step: each(0.05, 0.1) }
+  expect band.fee(each(999_999.99, 1_000_000)) == 2_000_000
 }

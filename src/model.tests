@@ -16,8 +16,12 @@ pub fn charge(amount: Int, flat: Int, hundredths: Int, cap: Int?) -> Int {
   if cap is some(most) and sum > most { most } else { sum }
 }
 
+// With a Step, the usual fee goes up until it's a multiple of that, or meets the cap.
 pub fn fee_in(band: Band, amount: Int) -> Int {
-  charge(amount, band.flat.units, band.rate.units, band.cap?.units)
+  var sum = charge(amount, band.flat.units, band.rate.units, band.cap?.units)
+  step = band.step else return sum
+  while sum % step.units != 0 and sum != band.cap?.units { sum += 1 }
+  sum
 }
 
 pub fn commission_in(band: Band, amount: Int) -> Int {

@@ -6,6 +6,9 @@ pub type Cedis = Decimal(2)
 // A sum that staff can enter. The limit keeps fees far from overflowing.
 pub type Amount = Cedis where 0 <= it <= 1_000_000
 
+// What a fee can be rounded up to a multiple of, so that agents need no smaller change.
+pub type Step = Cedis where it == 0.05 or it == 0.1, "a Step has to be 0.05 or 0.10"
+
 pub type Hundredths = Decimal(2)
 pub type Percent = Hundredths where 0 <= it <= 100
 

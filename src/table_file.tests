@@ -25,6 +25,9 @@ test "a file with a value that the editor would refuse isn't loaded" {
     (`"to":50.00`, `"to":0.50`),
     (`"flat":0.50`, `"flat":0.505`),
     (`"flat":0.50`, `"flatt":0.50`),
+    (`"flat":0.50`, `"flat":0.50,"step":0`),
+    (`"flat":0.50`, `"flat":0.50,"step":0.07`),
+    (`"flat":0.50`, `"flat":0.50,"step":0.20`),
     (`"smallest":1.00`, `"smallest":0`),
     (`"check_up_to":2000`, `"check_up_to":10001`),
   )
