@@ -1,18 +1,12 @@
 // Finds where a band pays the agent more than it charges the customer.
 import ./band { Band }
 import ./money { Amount, Cedis }
-
-// Any rate takes a whole number of pesewas from this many, so rounding repeats after it.
-const period = money.whole_rate
+import ./periods { exact_commission, exact_fee }
 
 // What the agent gets beyond the fee on a payment of so many pesewas. It's negative for a profit.
 spec fn exact_loss(band: Band, pesewas: Int) -> Int {
-  uncapped = band.flat.units + exact_share(pesewas, band.rate.units)
-  fee = if band.cap is some(cap) { min(uncapped, cap.units) } else { uncapped }
-  band.agent_flat.units + exact_share(pesewas, band.agent_rate.units) - fee
+  exact_commission(band, pesewas) - exact_fee(band, pesewas)
 }
-
-spec fn exact_share(pesewas: Int, rate: Int) -> Int { (pesewas * rate + 5_000) / 10_000 }
 
 fn loss_on(band: Band, amount: Amount) -> Cedis {
   claim result.units == exact_loss(band, amount.units)
@@ -52,6 +46,7 @@ pub fn worst_loss(band: Band) -> Amount? {
     }
   }
 
+  period = periods.of(band)
   low = worst_between(band, band.from, min(band.to, band.from + Cedis.units(period)))
   high = worst_between(band, max(band.from, band.to - Cedis.units(period)), band.to)
   worst = if loss_on(band, high) > loss_on(band, low) { high } else { low }
@@ -60,6 +55,7 @@ pub fn worst_loss(band: Band) -> Amount? {
   } by {
     worse_at_an_end(
       band,
+      period,
       pesewas,
       (pesewas - band.from.units) / period,
       (band.to.units - pesewas) / period,
@@ -70,20 +66,12 @@ pub fn worst_loss(band: Band) -> Amount? {
 }
 
 // The loss is at least as large either some whole periods lower or some whole periods higher.
-proof fn worse_at_an_end(band: Band, pesewas: Int, down: Int, up: Int) {
+proof fn worse_at_an_end(band: Band, period: Int, pesewas: Int, down: Int, up: Int) {
+  require periods.suits(band, period)
   require down >= 0, up >= 0, pesewas - down * period >= 0
   claim exact_loss(band, pesewas)
     <= max(exact_loss(band, pesewas - down * period), exact_loss(band, pesewas + up * period))
 
-  share_repeats(pesewas, band.rate.units, up)                    // The fee, going up.
-  share_repeats(pesewas, band.agent_rate.units, up)              // The commission, going up.
-  share_repeats(pesewas - down * period, band.rate.units, down)  // The fee, going down.
-
-  // The commission, going down.
-  share_repeats(pesewas - down * period, band.agent_rate.units, down)
-}
-
-proof fn share_repeats(pesewas: Int, rate: Int, periods: Int) {
-  require pesewas >= 0, rate >= 0, periods >= 0
-  claim exact_share(pesewas + periods * period, rate) == exact_share(pesewas, rate) + periods * rate
+  periods.charges_repeat(band, period, pesewas, up)
+  periods.charges_repeat(band, period, pesewas - down * period, down)
 }

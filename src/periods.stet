@@ -1,0 +1,55 @@
+// A band's rounding repeats as the amount grows, so a search needn't try every pesewa.
+import ./band { Band }
+import ./money { whole_rate }
+
+// Returns the pesewas after which the band's rounding repeats. Any rate takes a whole number of
+// pesewas from this many, and a whole number of the band's Steps.
+pub fn of(band: Band) -> Int {
+  claim suits(band, result)
+
+  if band.step is some(step) { whole_rate * step.units } else { whole_rate }
+}
+
+// Each period is a multiple of the shorter ones, so it suits their bands too.
+pub spec fn suits(band: Band, period: Int) -> Bool {
+  period == 100_000
+    or (period == 50_000 and band.step != 0.1)
+    or (period == 10_000 and band.step is none)
+}
+
+spec fn exact_share(pesewas: Int, rate: Int) -> Int { (pesewas * rate + 5_000) / 10_000 }
+
+spec fn stepped(band: Band, fee: Int) -> Int {
+  step = band.step else return fee
+  if step == 0.05 { (fee + 4) / 5 * 5 } else { (fee + 9) / 10 * 10 }
+}
+
+pub spec fn uncapped_fee(band: Band, pesewas: Int) -> Int {
+  stepped(band, band.flat.units + exact_share(pesewas, band.rate.units))
+}
+
+pub spec fn exact_fee(band: Band, pesewas: Int) -> Int {
+  uncapped = uncapped_fee(band, pesewas)
+  if band.cap is some(cap) { min(uncapped, cap.units) } else { uncapped }
+}
+
+pub spec fn exact_commission(band: Band, pesewas: Int) -> Int {
+  band.agent_flat.units + exact_share(pesewas, band.agent_rate.units)
+}
+
+// Each period adds the same to the fee before its cap, and the same to the commission.
+pub proof fn charges_repeat(band: Band, period: Int, pesewas: Int, count: Int) {
+  require suits(band, period), pesewas >= 0, count >= 0
+  claim uncapped_fee(band, pesewas + count * period)
+    == uncapped_fee(band, pesewas) + count * (period / 10_000) * band.rate.units
+  claim exact_commission(band, pesewas + count * period)
+    == exact_commission(band, pesewas) + count * (period / 10_000) * band.agent_rate.units
+
+  share_repeats(pesewas, band.rate.units, count * (period / 10_000))
+  share_repeats(pesewas, band.agent_rate.units, count * (period / 10_000))
+}
+
+proof fn share_repeats(pesewas: Int, rate: Int, count: Int) {
+  require pesewas >= 0, rate >= 0, count >= 0
+  claim exact_share(pesewas + count * 10_000, rate) == exact_share(pesewas, rate) + count * rate
+}
