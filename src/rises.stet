@@ -1,18 +1,7 @@
 // Finds where one band's fee is furthest above another's, without trying every pesewa.
 import ./band { Band }
 import ./money { Amount, Cedis, pesewa }
-
-// Any rate takes a whole number of pesewas from this many, so rounding repeats after it.
-const period = money.whole_rate
-
-spec fn uncapped_fee(band: Band, pesewas: Int) -> Int {
-  band.flat.units + (pesewas * band.rate.units + 5_000) / 10_000
-}
-
-spec fn exact_fee(band: Band, pesewas: Int) -> Int {
-  uncapped = uncapped_fee(band, pesewas)
-  if band.cap is some(cap) { min(uncapped, cap.units) } else { uncapped }
-}
+import ./periods { exact_fee, uncapped_fee }
 
 // How much more a payment of so many pesewas costs in `after`. It's negative for a cut.
 pub spec fn exact_rise(before: Band, after: Band, pesewas: Int) -> Int {
@@ -43,6 +32,7 @@ pub fn steepest(before: Band, after: Band, from: Amount, to: Amount) -> Amount {
   require from <= to
   claim is_steepest(before, after, from.units, to.units, result.units)
 
+  period = max(periods.of(before), periods.of(after))
   reach = Cedis.units(period)
   if to - from <= reach * 2 { return steepest_by_trying(before, after, from, to) }
   if reaches_cap(before, from, to) or reaches_cap(after, from, to) {
@@ -57,6 +47,7 @@ pub fn steepest(before: Band, after: Band, from: Amount, to: Amount) -> Amount {
     beaten_at_an_end(
       before,
       after,
+      period,
       from.units,
       to.units,
       pesewas,
@@ -104,31 +95,36 @@ fn steepest_by_trying(before: Band, after: Band, from: Amount, to: Amount) -> Am
 proof fn beaten_at_an_end(
   before: Band,
   after: Band,
+  period: Int,
   from: Int,
   to: Int,
   pesewas: Int,
   down: Int,
   up: Int,
 ) {
+  require periods.suits(before, period), periods.suits(after, period)
   require down >= 0, up >= 0, 0 <= from <= pesewas - down * period, pesewas + up * period <= to
   require not crosses_cap(before, from, to), not crosses_cap(after, from, to)
   claim beats(before, after, pesewas - down * period, pesewas)
     or beats(before, after, pesewas + up * period, pesewas)
 
-  fee_repeats(before, from, to, pesewas, up)
-  fee_repeats(after, from, to, pesewas, up)
-  fee_repeats(before, from, to, pesewas - down * period, down)
-  fee_repeats(after, from, to, pesewas - down * period, down)
+  fee_repeats(before, period, from, to, pesewas, up)
+  fee_repeats(after, period, from, to, pesewas, up)
+  fee_repeats(before, period, from, to, pesewas - down * period, down)
+  fee_repeats(after, period, from, to, pesewas - down * period, down)
 }
 
-// What each period adds to the fee, in a range that starts at `from` and doesn't cross the cap.
+// What 100 cedis add to the fee on average, in a range that starts at `from` and doesn't cross the
+// cap.
 spec fn growth(band: Band, from: Int) -> Int {
   if band.cap is some(cap) and uncapped_fee(band, from) >= cap.units { 0 } else { band.rate.units }
 }
 
-proof fn fee_repeats(band: Band, from: Int, to: Int, pesewas: Int, periods: Int) {
-  require periods >= 0, 0 <= from <= pesewas, pesewas + periods * period <= to
-  require not crosses_cap(band, from, to)
-  claim exact_fee(band, pesewas + periods * period)
-    == exact_fee(band, pesewas) + periods * growth(band, from)
+proof fn fee_repeats(band: Band, period: Int, from: Int, to: Int, pesewas: Int, count: Int) {
+  require periods.suits(band, period), not crosses_cap(band, from, to)
+  require count >= 0, 0 <= from <= pesewas, pesewas + count * period <= to
+  claim exact_fee(band, pesewas + count * period)
+    == exact_fee(band, pesewas) + count * (period / 10_000) * growth(band, from)
+
+  periods.charges_repeat(band, period, pesewas, count)
 }

@@ -1,3 +1,4 @@
+import random
 import ./model
 import ./money { Hundredths }
 
@@ -46,11 +47,35 @@ test "it agrees with trying every pesewa" (
     ),
   )
 
+  expect_steepest(bands[0], bands[1], from, from + width)
+}
+
+fn expect_steepest(before: Band, after: Band, from: Int, to: Int) {
   var top = from, most = Int.min_value()
-  for pesewas in from..=from + width {
-    rise = model.fee_in(bands[1], pesewas) - model.fee_in(bands[0], pesewas)
+  for pesewas in from..=to {
+    rise = model.fee_in(after, pesewas) - model.fee_in(before, pesewas)
     if rise > most { (top, most) = (pesewas, rise) }
   }
 
-  expect steepest(bands[0], bands[1], Cedis.units(from), Cedis.units(from + width)).units == top
+  expect steepest(before, after, Cedis.units(from), Cedis.units(to)).units == top
+}
+
+test "with a Step on either side, the steepest may be hundreds of cedis from either end" {
+  plain = charging(0, 0.01)
+  (fives, tens) = (Band { ..plain, step: 0.05 }, Band { ..plain, step: 0.1 })
+  expect steepest(plain, tens, 150, 5_900) == 1_050 and steepest(tens, plain, 150, 5_900) == 950
+  expect steepest(plain, fives, 150, 5_900) == 550 and steepest(fives, plain, 150, 5_900) == 450
+}
+
+test "with Steps, it agrees with trying every pesewa" (seed: Int) {
+  var rng = random.new(seed)
+  (from, width, rate) = (rng.below(100_000), rng.below(450_000), rng.below(4))
+  steps: List<money.Step?> = [none, 0.05, 0.1]
+  bands = List.filled_by(2, _ => {
+    capped_at: Int? = if rng.chance(0.3) { from + rng.between(0, width) } else { none }
+    band = drawn_band(u8(rng.below(20)), rate + Int(rng.chance(0.3)), capped_at)
+    Band { ..band, step: steps[rng.below(3)] }
+  })
+
+  expect_steepest(bands[0], bands[1], from, from + width)
 }
