@@ -3,7 +3,7 @@
 import random
 import ./band { Band }
 import ./in_force { InForce }
-import ./money { Cedis, Hundredths }
+import ./money { Cedis, Hundredths, Step }
 import ./pricing { Limits, Pricing, Typical }
 
 fn share(amount: Int, hundredths: Int) -> Int {
@@ -226,6 +226,12 @@ fn draw_charge(edit rng: random.Rng, most: Int) -> Int {
   if rng.chance(0.5) { [0, 0, 1, 50, 100][rng.below(5)] } else { rng.between(0, most) }
 }
 
+// Half are none.
+fn draw_step(edit rng: random.Rng) -> Step? {
+  steps: List<Step?> = [none, none, 0.05, 0.1]
+  steps[rng.below(4)]
+}
+
 fn draw_band(edit rng: random.Rng, from: Int, to: Int) -> Band {
   Band {
     from: Cedis.units(from),
@@ -233,6 +239,7 @@ fn draw_band(edit rng: random.Rng, from: Int, to: Int) -> Band {
     flat: Cedis.units(draw_charge(edit rng, 150)),
     rate: Hundredths.units(draw_charge(edit rng, 2_000)),
     cap: if rng.chance(0.3) { Cedis.units(draw_charge(edit rng, 300)) } else { none },
+    step: draw_step(edit rng),
     agent_flat: Cedis.units(draw_charge(edit rng, 60)),
     agent_rate: Hundredths.units(draw_charge(edit rng, 1_500)),
   }
@@ -320,6 +327,7 @@ pub fn wide_table(seed: Int) -> Pricing {
       flat: Cedis.units(draw_digits(edit rng, 8)),
       rate: Hundredths.units(draw_digits(edit rng, 4)),
       cap: if rng.chance(0.5) { Cedis.units(draw_digits(edit rng, 8)) } else { none },
+      step: draw_step(edit rng),
       agent_flat: Cedis.units(draw_digits(edit rng, 8)),
       agent_rate: Hundredths.units(draw_digits(edit rng, 4)),
     })
@@ -361,6 +369,12 @@ test "the small tables often have each case that the tests rely on" {
     >= 5
   expect tables.count(pricing => savings(pricing).any(saving => saving.short == 0)) >= 5
   expect tables.count(pricing => at_risk(pricing) > 0) >= 5
+
+  // A cap stops a fee short of its Step.
+  expect tables.count(pricing => pricing.bands.any(band => {
+    band.step is some(step) and fee_in(band, band.to.units) % step.units != 0
+  })) >= 5
+
   expect tables.count(pricing => pricing.bands.any(band => {
     loss(pricing, band) > 0 and easiest(pricing, savings(pricing), band) is not none
   })) >= 5

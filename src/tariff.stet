@@ -34,37 +34,53 @@ spec fn reads_as(words: Str, band: Band, amount: Amount, fee: Cedis) -> Bool {
     (money.share(amount, band.rate), "{money.show_rate(band.rate)} of the amount")
   (words == "Free" and fee == 0)
     or words == show(fee)
-    or reads_as_formula(words, share_words, share, band.cap, fee)
-    or reads_as_formula(
+    or reads_as_rounded(words, share_words, share.units, band, fee)
+    or reads_as_rounded(
       words,
       "{show(band.flat)} + {share_words}",
-      band.flat + share,
-      band.cap,
+      band.flat.units + share.units,
+      band,
       fee,
     )
 }
 
-// The words are `formula`, which comes to `sum`, with or without the cap.
-spec fn reads_as_formula(words: Str, formula: [u8], sum: Cedis, cap: Amount?, fee: Cedis) -> Bool {
-  (words == formula and fee == sum)
+// The words start with `formula`, which comes to `sum` pesewas, with or without the Step.
+spec fn reads_as_rounded(words: Str, formula: [u8], sum: Int, band: Band, fee: Cedis) -> Bool {
+  reads_as_formula(words, formula, sum, band.cap, fee)
+    or (band.step is some(step)
+      and reads_as_formula(
+        words,
+        formula + ", rounded up to a multiple of {show(step)}",
+        sum.ceil_div(step.units) * step.units,
+        band.cap,
+        fee,
+      ))
+}
+
+// The words are `formula`, which comes to `sum` pesewas, with or without the cap.
+spec fn reads_as_formula(words: Str, formula: [u8], sum: Int, cap: Amount?, fee: Cedis) -> Bool {
+  (words == formula and fee.units == sum)
     or (cap is some(most)
       and words == formula + ", at most {show(most)} in all"
-      and fee == min(sum, most))
+      and fee.units == min(sum, most.units))
 }
+
+// Where the fee is the same at both ends, it's the same throughout.
+fn has_one_fee(band: Band) -> Bool { band.fee(band.from) == band.fee(band.to) }
 
 fn fee_text(band: Band) -> Text {
   claim every amount: Amount {
     if band.has(amount) { reads_as(result, band, amount, band.fee(amount)) }
   }
 
-  // Where the fee is the same at both ends, it's the same throughout.
-  if band.fee(band.from) == band.fee(band.to) {
+  if has_one_fee(band) {
     return if band.fee(band.to) == 0 { "Free" } else { show(band.fee(band.to)) }
   }
 
   flat = if band.flat > 0 { "{show(band.flat)} + " } else { "" }
+  step = if band.step is some(size) { ", rounded up to a multiple of {show(size)}" } else { "" }
   cap = if band.cap is some(most) { ", at most {show(most)} in all" } else { "" }
-  "{flat}{money.show_rate(band.rate)} of the amount{cap}"
+  "{flat}{money.show_rate(band.rate)} of the amount{step}{cap}"
 }
 
 // The line gives the row's ends, and words that lead to the table's fee for each amount in it.
@@ -89,6 +105,13 @@ fn lines(pricing: Pricing) -> List<List<Text>> {
 
 const alignments: [unicode.Align; 3] = [:right, :right, :left]
 
+const order_of_rounding = """
+  Rounding to the nearest pesewa comes first. Where a row names a multiple, the
+  whole fee then goes up to the next such multiple, unless it's already one.
+  Any "at most" comes last, so the fee is never above it.
+
+  """
+
 pub fn text(pricing: Pricing) -> Text {
   claim succeeds == coverage.is_covered_once(pricing)
   claim if succeeds {
@@ -96,7 +119,9 @@ pub fn text(pricing: Pricing) -> Text {
   }
 
   if coverage.faults(pricing).first() is some(first) { fail NotCovered { first } }
+  names_step = rows(pricing).any(row => row.step is not none and not has_one_fee(row))
   "Fees for sending money, in Ghana cedis (GHS)\n\n"
     + unicode.format_table(lines(pricing), alignments)
     + "\nFees are rounded to the nearest pesewa. Half a pesewa is rounded up.\n"
+    + if names_step { order_of_rounding } else { "" }
 }
