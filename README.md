@@ -35,7 +35,7 @@ The argument is a folder. The table is saved there as table.json whenever it cha
 
 Every export is refused if something else has changed table.json since this editor last read or saved it, or if it's there and can't be read. Quit and open it again. A missing table.json, or a save that failed for a reason such as a full disk, doesn't stop an export. A change in the instant between the check and the export may be missed.
 
-In the sample, band 2 loses money. Press Down, then Right five times, and type `.5` and Enter. Its flag goes, and net revenue rises by 4,300.00.
+In the sample, band 2 loses money. Press Down, then Right six times, and type `.5` and Enter. Its flag goes, and net revenue rises by 4,300.00.
 
 A fee is the band's flat charge plus its rate of the amount, up to its cap. A commission is the agent's flat sum plus the agent's rate of the amount. A band's flags are `loss`, and `easy` if two or three payments in place of one save at least the "Easy saving". A band with neither has `splits` if some other split saves anything.
 

@@ -1,4 +1,5 @@
 import ./model
+import ./money
 import ./pricing { Limits }
 
 type Row = Int where 0 <= it <= 5
@@ -7,6 +8,7 @@ type Typed = Int where -1 <= it <= 25
 type Step =
   | type_limit(LimitField, Typed)
   | type_band(Row, BandField, Typed)
+  | type_step(Row, money.Step?)
   | type_payment(Row, PaymentField, Typed)
   | add_band(Row)
   | delete_band(Row)
@@ -24,16 +26,17 @@ fn App.select(edit self, row: Row) {
 }
 
 // Types into the editor, and makes the same change to `expected`.
-fn App.enter(edit self, cell: Cell, typed: Typed, edit expected: Pricing) {
-  @draft = Draft { cell, text: "{typed}" }
+fn App.enter(edit self, cell: Cell, typed: Str, edit expected: Pricing) {
+  @draft = Draft { cell, text: typed }
   expect @accept_draft() == (@draft is none)
-  cell.set(edit expected, "{typed}")
+  cell.set(edit expected, typed)
 }
 
 // Takes the step in the editor, and then edits `expected`. Fails if the edit should be refused.
 fn App.take_step(edit self, step: Step, edit expected: Pricing) {
   match step {
     :type_band(row, _, _)
+      | :type_step(row, _)
       | :type_payment(row, _, _)
       | :add_band(row)
       | :delete_band(row)
@@ -46,10 +49,15 @@ fn App.take_step(edit self, step: Step, edit expected: Pricing) {
   (band, payment) = (@cursor.band, @cursor.payment)
   (has_bands, has_payments) = (expected.bands.size > 0, expected.payments.size > 0)
   match step {
-    :type_limit(field, typed) => @enter(:limit(field), typed, edit expected)
-    :type_band(_, field, typed) => if has_bands { @enter(:band(band, field), typed, edit expected) }
+    :type_limit(field, typed) => @enter(:limit(field), "{typed}", edit expected)
+    :type_band(_, field, typed) => if has_bands {
+      @enter(:band(band, field), "{typed}", edit expected)
+    }
+    :type_step(_, size) => if has_bands {
+      @enter(:band(band, :step), size?.text() else "", edit expected)
+    }
     :type_payment(_, field, typed) => if has_payments {
-      @enter(:payment(payment, field), typed, edit expected)
+      @enter(:payment(payment, field), "{typed}", edit expected)
     }
     :add_band(_) => {
       @add_band()

@@ -1,6 +1,6 @@
 // The values that staff edit: what each is called, and how it's shown and typed.
 import ./band { Band }
-import ./money { Amount, Percent, show, show_rate }
+import ./money { Amount, Percent, Step, show, show_rate }
 import ./pricing { CheckLimit, Count, Limits, Pricing }
 
 pub table LimitField | title: Str           | hint: Str {
@@ -16,6 +16,7 @@ pub table BandField | title: Str | hint: Str {
   flat              | "Flat"     | "The flat charge for each payment."
   rate              | "Rate"     | "The percentage of the amount that's added to the flat charge."
   cap               | "Cap"      | "The most that the whole fee can be. Leave it empty for no cap."
+  step              | "Step"     | "Rounds the fee up to 0.05 or 0.10, but not above the cap. Empty for none."
   agent_flat        | "Agent"    | "The agent's flat commission for each payment."
   agent_rate        | "Agent %"  | "The percentage of the amount that the agent gets as well."
 }
@@ -49,7 +50,7 @@ pub fn Cell.hint(self) -> Str {
   }
 }
 
-// It's empty for a band with no cap.
+// It's empty for a band with no cap, or no Step.
 pub fn Cell.text(self, pricing: Pricing) -> Text {
   match self {
     :limit(:smallest) => show(pricing.limits.smallest)
@@ -61,6 +62,7 @@ pub fn Cell.text(self, pricing: Pricing) -> Text {
     :band(row, :flat) => show(pricing.bands[row].flat)
     :band(row, :rate) => show_rate(pricing.bands[row].rate)
     :band(row, :cap) => if pricing.bands[row].cap is some(cap) { show(cap) } else { "" }
+    :band(row, :step) => if pricing.bands[row].step is some(size) { show(size) } else { "" }
     :band(row, :agent_flat) => show(pricing.bands[row].agent_flat)
     :band(row, :agent_rate) => show_rate(pricing.bands[row].agent_rate)
     :payment(row, :amount) => show(pricing.payments[row].amount)
@@ -103,6 +105,7 @@ fn changed_band(band: Band, field: BandField, typed: Str) -> Band {
     :flat => Band { ..band, flat: amount(typed) }
     :rate => Band { ..band, rate: rate(typed) }
     :cap => Band { ..band, cap: if typed.is_blank() { none } else { amount(typed) } }
+    :step => Band { ..band, step: if typed.is_blank() { none } else { step(typed) } }
     :agent_flat => Band { ..band, agent_flat: amount(typed) }
     :agent_rate => Band { ..band, agent_rate: rate(typed) }
   }
@@ -124,6 +127,10 @@ fn amount(typed: Str) -> Amount {
 fn rate(typed: Str) -> Percent {
   money.read_rate(typed)
     else fail Refusal { message: "Type a percentage from 0 to 100, with at most two decimals." }
+}
+
+fn step(typed: Str) -> Step {
+  money.read_step(typed) else fail Refusal { message: "Type 0.05 or 0.10, or leave it empty." }
 }
 
 fn count(typed: Str) -> Count {

@@ -15,8 +15,14 @@ test "typing what a cell shows changes nothing" {
 test "a value goes into its own cell and no other" {
   for cell in every_cell(1) {
     var pricing = sample()
-    cell.set(edit pricing, "77")
-    expect cell.text(pricing) is "77" | "77.00" | "77%"
+    if cell is :band(_, :step) {
+      cell.set(edit pricing, ".05")
+      expect cell.text(pricing) == "0.05"
+    } else {
+      cell.set(edit pricing, "77")
+      expect cell.text(pricing) is "77" | "77.00" | "77%"
+    }
+
     expect every_cell(1).filter(other => other.text(pricing) != other.text(sample())) == [cell]
   }
 }
@@ -25,6 +31,24 @@ test "an empty cap is no cap" {
   var pricing = sample()
   Cell.band(4, :cap).set(edit pricing, "")
   expect pricing.bands[4].cap is none
+}
+
+test "a Step is typed like any other sum, and an empty one is none" {
+  var pricing = sample()
+  Cell.band(1, :step).set(edit pricing, each(".1", "0.10", " 0.1 ", "1e-1"))
+  expect pricing.bands[1].step == 0.1
+  Cell.band(1, :step).set(edit pricing, each("", " "))
+  expect pricing == sample()
+}
+
+test "any other Step is refused in the same words" {
+  var pricing = sample()
+  typed = each("0", "0.02", "0.07", "0.20", "5", "-0.05", "0.100", "5%", ",05", "2000000")
+  expect Cell.band(1, :step).set(edit pricing, typed) fails Refusal {
+    message: "Type 0.05 or 0.10, or leave it empty.",
+  }
+
+  expect pricing == sample()
 }
 
 test "a value at the end of its range is accepted" {

@@ -545,7 +545,7 @@ fn set_band(number: Int, field: BandField, typed: Str) -> Text {
 
 fn set_limit(field: LimitField, typed: Str) -> Text { "\x1b[Z{set_field(Int(field), typed)}\t" }
 
-fn set_field(at: Size, typed: Str) -> Text { "{"\x1b[D".repeat(6)}{"\x1b[C".repeat(at)}{typed}\r" }
+fn set_field(at: Size, typed: Str) -> Text { "{"\x1b[D".repeat(7)}{"\x1b[C".repeat(at)}{typed}\r" }
 
 // The comparison has each of the `figures`, and just these ranges, on the screen and in the export.
 fn Editor.expect_comparison(edit self, figures: [Str], ranges: Str) {

@@ -57,6 +57,8 @@ fn read_number<D: Decimal>(typed: Str) -> D? {
 
 pub fn read_amount(typed: Str) -> Amount? { Amount.of(try read_number<Cedis>(typed)) }
 
+pub fn read_step(typed: Str) -> Step? { Step.of(try read_number<Cedis>(typed)) }
+
 pub fn read_rate(typed: Str) -> Percent? {
   Percent.of(try read_number<Hundredths>(typed.trim().trim_suffix("%")))
 }

@@ -40,8 +40,8 @@ fn cursor_after(keys: Str) -> Text {
 test "the screen shows revenue, the bands, the payments and the findings" {
   screen = screen_of(sample(), "")
   expect screen.contains("Net GHS 67,750.00   Fees 134,250.00   Commissions 66,500.00")
-  expect has_row(screen, "2 50.01 250.00 0.00 1% none 0.60 0% loss 14,950.00")
-  expect has_row(screen, "4 500.01 1,000.00 1.00 1% none 0.00 0.4% easy 23,200.00")
+  expect has_row(screen, "2 50.01 250.00 0.00 1% none none 0.60 0% loss 14,950.00")
+  expect has_row(screen, "4 500.01 1,000.00 1.00 1% none none 0.00 0.4% easy 23,200.00")
   expect has_row(screen, "3,000.00 1,000 15.00")
   expect screen.contains("Loss: Band 2") and screen.contains("Easily avoided: Band 4")
 }
@@ -49,6 +49,18 @@ test "the screen shows revenue, the bands, the payments and the findings" {
 test "at 80 by 24, the keys for the tariff in force are shown, with one or without" {
   expect screen_of(sample(), each("", "f{raise_rate}"))
     .contains("f set tariff in force  b back to it  c compare  x export changes")
+}
+
+test "at 80 by 24, the sample's bands fit, with Steps or without" {
+  var pricing = sample()
+  if each(false, true) {
+    for edit band in pricing.bands { band.step = 0.05 }
+  }
+
+  screen = screen_of(pricing, right.repeat(5))
+  expect has_row(screen, "# From To Flat Rate Cap Step Agent Agent % Flags Net")
+  expect screen.contains(BandField.step.hint)
+  expect not screen.contains("more columns") and not screen.contains("…")
 }
 
 test "the arrows and Tab move between cells" {
@@ -61,7 +73,7 @@ test "the arrows and Tab move between cells" {
 
 test "typing a number changes the cell, the revenue and the findings" {
   // The second band's commission falls by 0.10 on 43,000 payments.
-  screen = screen_of(sample(), "{down}{right.repeat(5)}.5\r")
+  screen = screen_of(sample(), "{down}{right.repeat(6)}.5\r")
   expect screen.contains("Net GHS 72,050.00 (+4,300.00)") and not screen.contains("Loss")
 }
 
@@ -347,7 +359,7 @@ test "at 80 columns, the largest values leave room for the cursor's, the flags a
     payments: [Typical { amount: 100, count: 1_000_000_000 }],
   })
 
-  frame = type_into(edit app, right.repeat(6))
+  frame = type_into(edit app, right.repeat(7))
   expect ui.highlighted_text(frame).trim() == "99.99%"
   expect has_row(frame.text(), "99.99% loss -99,990,000,000.00")
 }
@@ -355,14 +367,14 @@ test "at 80 columns, the largest values leave room for the cursor's, the flags a
 test "a band that loses money and is easily avoided has both flags" {
   expect has_row(
     screen_of(model.awkward_table(), ""),
-    "3 2.01 6.00 0.50 40% none 1.50 0% loss, easy -16.00",
+    "3 2.01 6.00 0.50 40% none none 1.50 0% loss, easy -16.00",
   )
 }
 
 // What each band shows between its Agent % and its Net.
 fn flags_on(screen: Str) -> List<Text> {
-  rows = screen.lines().filter_map(line => blanks(squeezed(line), "_ _ _ _ _% _ _ _% _"))
-  rows.map(cells => Text(if cells[8].cut_last(' ') is (flags, some(_)) { flags } else { "" }))
+  rows = screen.lines().filter_map(line => blanks(squeezed(line), "_ _ _ _ _% _ _ _ _% _"))
+  rows.map(cells => Text(if cells[9].cut_last(' ') is (flags, some(_)) { flags } else { "" }))
 }
 
 // The findings pane's words, as one line.
@@ -440,13 +452,14 @@ fn large_screen(edit app: App, keys: Str) -> List<Text> {
 
 fn expect_band_row(pricing: Pricing, row: Size, line: Str) {
   (band, savings) = (pricing.bands[row], model.savings(pricing))
-  some([from, to, flat, rate, cap, agent_flat, agent_rate, rest]) =
-    blanks(squeezed(line), "{row + 1} _ _ _ _% _ _ _% _") else panic("can't read {line}")
+  some([from, to, flat, rate, cap, step, agent_flat, agent_rate, rest]) =
+    blanks(squeezed(line), "{row + 1} _ _ _ _% _ _ _ _% _") else panic("can't read {line}")
   expect [from, to, flat, agent_flat].map(sum => pesewas(sum))
     == [band.from, band.to, band.flat, band.agent_flat].map(sum => sum.units)
   expect reader.hundredths(rate) == band.rate.units
   expect reader.hundredths(agent_rate) == band.agent_rate.units
   expect band.cap?.units == if cap == "none" { none } else { pesewas(cap) }
+  expect band.step?.units == if step == "none" { none } else { pesewas(step) }
 
   var flags = List<Text>()
   if model.loss(pricing, band) > 0 { flags.push("loss") }
@@ -524,18 +537,18 @@ test "at any width, the selected band shows its flags, its Net and the cursor's 
   // The tests above check these cells against the model.
   rows = List.filled_by(app.review.bands.size, row => band_row(app, row, none).map(run => run.text))
   (cells, titles) =
-    (rows[selected], "# From To Flat Rate Cap Agent Agent_% Flags Net".words().list())
+    (rows[selected], "# From To Flat Rate Cap Step Agent Agent_% Flags Net".words().list())
   widths =
-    List.filled_by(10, at => max(rows.map(row => row[at].size).max() else 0, titles[at].size))
+    List.filled_by(11, at => max(rows.map(row => row[at].size).max() else 0, titles[at].size))
 
   // Each column has a space or the scroll bar after it, and the border takes two.
-  fits = widths.sum() + 10 + 2 <= columns
-  for field in 1..=7 {
+  fits = widths.sum() + 11 + 2 <= columns
+  for field in 1..=8 {
     frame = render(edit session, edit app)
     expect ui.highlighted_text(frame).trim() == cells[field]
     lines = frame.text().replace("┃", " ").lines().map(line => squeezed(line))
     line = lines.first_where(line => line.starts_with("{selected + 1} ")) else ""
-    expect line.ends_with(" {squeezed("{cells[8]} {cells[9]}")}") and not line.contains("…")
+    expect line.ends_with(" {squeezed("{cells[9]} {cells[10]}")}") and not line.contains("…")
     expect (line == squeezed(cells.join(" "))) == fits
     expect frame.text().contains("for more columns") == not fits
     session.send_keys(right)

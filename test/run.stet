@@ -67,7 +67,7 @@ fn main() {
 
     // The last band reaches the largest amount and pays the largest commission, so it doesn't fit.
     edit_table(folder, [
-      ("{"\x1b[B".repeat(4)}\x1b[C1000000\r{"\x1b[C".repeat(4)}1000000\r", " -999,989,500.00"),
+      ("{"\x1b[B".repeat(4)}\x1b[C1000000\r{"\x1b[C".repeat(5)}1000000\r", " -999,989,500.00"),
       ("r", "Exported"),
     ])
     expect_in("{folder}/review.txt", "Larger amounts aren't checked, in band 5.")
