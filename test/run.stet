@@ -81,5 +81,20 @@ fn main() {
       ("\x1b", "Findings"),
     ])
     expect_in("{folder}/changes.txt", "largest rise 3,980.00 at 799,999.00")
+
+    // One band covers every amount, and has a different Step on each side.
+    right = "\x1b[C"
+    edit_table("{temp}/steps", [
+      (
+        "\x1b[Z{right}1000000\tdddd1{right}1000000{right}{right}.75{right}\x7f{right}.05\rf",
+        "(0.00 from the tariff in force)",
+      ),
+      (".1\x1b[D\x1b[D.74\x1b[D2\rc", "largest cut 98.00 at 999,500.67, from 7,496.30 to 7,398.30"),
+      ("ct", "Exported"),
+    ])
+    expect_in(
+      "{temp}/steps/tariff.txt",
+      "2.00 + 0.74% of the amount, rounded up to a multiple of 0.10",
+    )
   })
 }
