@@ -20,7 +20,7 @@ The argument is a folder. The table is saved there as table.json whenever it cha
 | Arrows | Move between cells |
 | Tab, Shift-Tab | Move between the bands, the typical payments, the findings and the line of limits at the top |
 | A digit, a symbol or a paste | Start a new value. Enter, Tab or an arrow accepts it, and Esc drops it |
-| Enter, Backspace | Edit the value that's there, or start from nothing. An empty cap is no cap |
+| Enter, Backspace | Edit the value that's there, or start from nothing. An empty Cap or Step is none |
 | a, d | Add or delete a band or a typical payment |
 | j | Join the selected band's neighbors to it, after you've moved one of its ends |
 | u, U | Undo, redo |
@@ -37,7 +37,9 @@ Every export is refused if something else has changed table.json since this edit
 
 In the sample, band 2 loses money. Press Down, then Right six times, and type `.5` and Enter. Its flag goes, and net revenue rises by 4,300.00.
 
-A fee is the band's flat charge plus its rate of the amount, up to its cap. A commission is the agent's flat sum plus the agent's rate of the amount. A band's flags are `loss`, and `easy` if two or three payments in place of one save at least the "Easy saving". A band with neither has `splits` if some other split saves anything.
+A fee is the band's flat charge plus its rate of the amount, rounded up to its Step if it has one, and no more than its cap. A commission is the agent's flat sum plus the agent's rate of the amount. A band's flags are `loss`, and `easy` if two or three payments in place of one save at least the "Easy saving". A band with neither has `splits` if some other split saves anything.
+
+A Step of 0.05 or 0.10 spares agents small change. The fee is worked out to the nearest pesewa, and then goes up to the next multiple of the Step, unless it's already one. At 1% with a Step of 0.10, 60.49 costs 0.60 and 60.50 costs 0.70. **A Step never takes a fee above the cap,** so a Cap of 0.53 still charges 0.53. For round fees throughout, make the Cap a multiple of the Step.
 
 Splits are checked up to 2,000 cedis at first, and you can raise that to 10,000, where a change takes about half a second. A band with no other flag has `unchecked` if it holds a permitted whole-cedi amount that's above the limit, or in an overlap. The findings, the list of splits and review.txt name every band that holds one above the limit, flagged or not.
 
@@ -58,7 +60,8 @@ In the sample, press f, set band 4's Rate to 1.5% and press c. Net rises by 16,0
 These hold for every table. They cover the calls that return, so they don't rule out a crash.
 
 **Fees and revenue**
-- A fee is the flat charge plus the percentage rounded to the nearest whole pesewa, or the cap if that's less. A commission is rounded the same way, and has no cap.
+- A fee is the flat charge plus the percentage rounded to the nearest whole pesewa, and then up to a multiple of any Step, or the cap if that's less. A commission is rounded to the nearest pesewa, and has no Step or cap.
+- A Step never lowers a fee, and adds less than one Step to it. A free payment stays free.
 - Revenue, in all and for each band, adds each typical payment's fee and commission once. A payment that no single band prices is counted as left out.
 
 **The review, which the screen and review.txt are drawn from**
@@ -77,9 +80,9 @@ Beyond that, the words and figures on the screen and in review.txt are only test
 **The tariff**
 - It's written only if every permitted amount, to the pesewa, is in exactly one band, and such a table is refused only by the check of table.json.
 - Each permitted amount is then in exactly one row, no other amount is in any, and the rows are in order.
-- Each row gives its own ends, and following its words leads to the table's fee for every amount in it.
+- Each row gives its own ends, and following its words leads to the table's fee for every amount in it, taking the nearest pesewa first, then any Step, and then any cap.
 
-Writing a sum or a rate in digits, lining up the columns, and the lines above and below the rows are only tested.
+Writing a sum or a rate in digits, lining up the columns, and the lines above and below the rows, which explain that order, are only tested.
 
 **The tariff in force, and the comparison**
 - Each amount that the tariff in force permits is in exactly one of its bands. That's checked whenever one is set or loaded, and the check is proved to refuse just those with a gap or an overlap.
