@@ -44,12 +44,4 @@ pub proof fn charges_repeat(band: Band, period: Int, pesewas: Int, count: Int) {
     == uncapped_fee(band, pesewas) + count * (period / 10_000) * band.rate.units
   claim exact_commission(band, pesewas + count * period)
     == exact_commission(band, pesewas) + count * (period / 10_000) * band.agent_rate.units
-
-  share_repeats(pesewas, band.rate.units, count * (period / 10_000))
-  share_repeats(pesewas, band.agent_rate.units, count * (period / 10_000))
-}
-
-proof fn share_repeats(pesewas: Int, rate: Int, count: Int) {
-  require pesewas >= 0, rate >= 0, count >= 0
-  claim exact_share(pesewas + count * 10_000, rate) == exact_share(pesewas, rate) + count * rate
 }

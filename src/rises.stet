@@ -82,6 +82,8 @@ fn steepest_by_trying(before: Band, after: Band, from: Amount, to: Amount) -> Am
   for pesewas in from.units..to.units + 1 {
     invariant from <= top <= to and top_rise.units == exact_rise(before, after, top.units)
     invariant top.units <= pesewas
+
+    // It's the steepest so far, and the lowest of any that tie.
     invariant every tried in from.units..pesewas { beats(before, after, top.units, tried) }
 
     rise = rise_on(before, after, Cedis.units(pesewas))
