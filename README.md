@@ -43,7 +43,7 @@ A Step of 0.05 or 0.10 spares agents small change. The fee is worked out to the 
 
 Splits are checked up to 2,000 cedis at first, and you can raise that to 10,000, where a change takes about half a second. A band with no other flag has `unchecked` if it holds a permitted whole-cedi amount that's above the limit, or in an overlap. The findings, the list of splits and review.txt name every band that holds one above the limit, flagged or not.
 
-**Pieces are whole cedis, so a saving that needs pesewas in its pieces isn't found.** That can happen when bands end in .99. With a fee of 1.00 up to 99.99 and 1.26% from 100 to 199.99, no band is called easily avoided, though 199 sent as 99.50 twice saves 0.51.
+**Pieces are whole cedis, so a saving that needs pesewas in its pieces isn't found.** That can happen when bands end in .99. With a fee of 1.00 up to 99.99 and 1.26% from 100 to 199.99, no band is called easily avoided, though 199 sent as 99.50 twice saves 0.51. A Step can cause it too. At 1% with a Step of 0.10, no split is listed, though 31 sent as 10.33, 10.33 and 10.34 saves 0.10.
 
 ## Comparing a proposal
 
@@ -57,51 +57,52 @@ In the sample, press f, set band 4's Rate to 1.5% and press c. Net rises by 16,0
 
 ## What's proved
 
-These hold for every table. They cover the calls that return, so they don't rule out a crash.
+These hold for every table, though they don't rule out a crash. They're about what the editor works out. Which key does what, and how the answers are worded and printed on the screen and in the exports, are only tested, except where a rule below covers them.
 
 **Fees and revenue**
 - A fee is the flat charge plus the percentage rounded to the nearest whole pesewa, and then up to a multiple of any Step, or the cap if that's less. A commission is rounded to the nearest pesewa, and has no Step or cap.
 - A Step never lowers a fee, and adds less than one Step to it. A free payment stays free.
 - Revenue, in all and for each band, adds each typical payment's fee and commission once. A payment that no single band prices is counted as left out.
 
-**The review, which the screen and review.txt are drawn from**
-- All of it is of the one table that it holds.
-- Its gaps and overlaps name just the permitted amounts that aren't in exactly one band.
+**Findings and splits**
+
+An amount is "checked" if it's a permitted whole number of cedis, no higher than the check limit, and in exactly one band.
+
+- The findings, the splits and the revenue are all worked out from the same table.
+- The gaps and overlaps name every permitted amount that isn't in exactly one band, and no other.
 - Each split adds up to its amount, gives each piece the table's rounded fee, and costs less than one payment. No amount is listed twice.
-- If any whole-cedi pieces send a checked amount for less, a split at least as cheap is there. The same holds among splits of at most three payments.
+- If a checked amount is cheaper in whole-cedi pieces, its cheapest such split is listed. So is its cheapest in two or three payments, if that saves anything.
 - A band has a loss exactly when the commission is above the fee on some permitted amount in it, to the pesewa. No such amount loses more than the one that's named.
 - A band is easily avoided exactly when a checked amount in it has a split of at most three payments that saves at least the "Easy saving". No such split saves more than the one that's named.
-- A band's row has `loss` and `easy` exactly when those hold. There are as many findings of each kind as there are problems of that kind.
+- A band's row says `loss` exactly when it has a loss, and `easy` exactly when it's easily avoided. There are as many findings of each kind as there are gaps, overlaps, loss-making bands and easily avoided bands.
 - A band's row has no flag exactly when every permitted whole-cedi amount in it was checked, and it has no loss and no split.
-- A band is marked as over the check limit exactly when it holds a permitted whole-cedi amount above it. Naming the marked bands is only tested.
-
-Beyond that, the words and figures on the screen and in review.txt are only tested.
+- A band counts as over the check limit exactly when it holds a permitted whole-cedi amount above it.
 
 **The tariff**
-- It's written only if every permitted amount, to the pesewa, is in exactly one band, and such a table is refused only by the check of table.json.
+- It's written only if every permitted amount, to the pesewa, is in exactly one band. Such a table is exported unless the check of table.json, below, or the write itself fails.
 - Each permitted amount is then in exactly one row, no other amount is in any, and the rows are in order.
 - Each row gives its own ends, and following its words leads to the table's fee for every amount in it, taking the nearest pesewa first, then any Step, and then any cap.
 
 Writing a sum or a rate in digits, lining up the columns, and the lines above and below the rows, which explain that order, are only tested.
 
 **The tariff in force, and the comparison**
-- Each amount that the tariff in force permits is in exactly one of its bands. That's checked whenever one is set or loaded, and the check is proved to refuse just those with a gap or an overlap.
+- Each amount that the tariff in force permits is in exactly one of its bands. That's checked whenever one is set or loaded. The check is proved to catch every gap and overlap, and to raise no false alarm.
 - Setting it keeps the table's bands, Smallest and Largest, or changes nothing if the table has a gap or an overlap. No other edit changes it, apart from undo and redo.
 - Each side's Fees and Commissions are its revenue, as above, on the current typical payments.
 - Each typical payment is counted exactly once, as paying more, less or the same by its two fees, or as not compared if it lacks one.
 - Every amount whose fee changes, or that only one side permits, is in exactly one listed range, and the ranges are in order.
 - "No longer permitted", "no fee" and "newly permitted" are true of every amount in their range.
-- Any other range has a rise or a cut. Each gives the two sides' fees on an amount in the range. None in the range is larger, and none as large is at a lower amount. If any fee in it goes up, a rise is given, and if any goes down, a cut.
+- Any other range has a fee that changes. It gives its largest rise if any fee in it goes up, and its largest cut if any goes down. Each comes with the lowest amount where it happens, and the two sides' fees on that amount.
 
-These are only tested: Fees at risk, the payments not checked, where ranges are divided, which key does what, going back with b, and the words and figures in the bracket, on the screen and in changes.txt.
+These are only tested: Fees at risk, the payments not checked, where ranges are divided, the bracket beside Net, and going back with b.
 
 **Files**
 - Every export is made from the table that's being edited, saved or not. An export or a save counts as done exactly when its write succeeded.
-- No export is written until a check has passed. It passes exactly when the file is missing, or is read and holds something that the editor has on record as its own.
-- The editor's closing step saves an edited table once more, or else prints it.
+- No export is written until table.json has passed a check. It passes exactly when it's missing, or can be read and matches the editor's record of what it last read, saved or tried to save.
+- As the editor closes, an edited table is saved once more, or else printed. A table that's back to how it was opened doesn't count as edited.
 - Only loading, saving and the three exports touch files.
 
-These are only tested: which path is written or checked, keeping that record, the words of a refusal, the text that's saved or printed, not saving over someone else's file, and that quitting, Ctrl-C and SIGTERM reach the closing step.
+These are only tested: which path is written or checked, keeping that record, telling whether the table was edited, the text that's saved or printed, not saving over someone else's file, and that quitting, Ctrl-C and SIGTERM all lead to that last save.
 
 ## What's only tested
 
