@@ -1,8 +1,5 @@
 # Notes
 
-## Open questions
-- May a Step take a fee above a Cap that isn't a multiple of it? The ticket for Steps rounds up after the cap, so a Cap of 0.53 and a Step of 0.10 would charge 0.60. That breaks rule 4, which the ticket doesn't mention, so the fee stops at 0.53 and the agent still needs change. A Cap that's a multiple of the Step avoids this.
-
 ## Rules that must always hold
 1. A tariff is exported only if every permitted amount, to the pesewa, is in exactly one band.
 2. Each reported split adds up to the original amount, and really costs less after rounding.
@@ -28,7 +25,7 @@
 - Half a pesewa rounds up, in fees and in commissions.
 - A cap limits the whole fee, flat charge included, and not the commission.
 - The pieces of a split are whole cedis.
-- A band is easily avoided if two or three payments save at least the Easy saving on some checked amount in it. Longer splits are only listed.
+- A band is easily avoided if two or three payments save at least the Easy saving on some checked amount in it. A saving that takes four or more payments is only listed, and isn't in review.txt's bands or in Fees at risk.
 - A band with a whole-cedi amount in an overlap shows `unchecked`, but is named after "Larger amounts aren't checked" only if it also goes above the check limit.
 - An unchecked band isn't a finding. If the amounts above the check limit are all in a gap, "Larger amounts aren't checked." names no band.
 - A commission that equals the fee isn't a loss.
@@ -42,12 +39,15 @@
 - A changed or unreadable table.json is the reason given for refusing an export, ahead of a gap, an overlap or there being no tariff in force. Any change to its bytes counts, whether or not I've edited, unless it leaves just what a failed save of mine tried to write.
 - An export replaces the last one, and a refused one leaves the last one in place. The review list and the comparison can be exported despite gaps and overlaps, and name them.
 - The tariff shows no commissions or payment counts.
+- t exports the table on the screen, even if it's a proposal. The export isn't marked, and later edits don't change it.
+- A table or an export that's a link out of the folder is refused.
 - A failed save is shown and tried again. An edited table is saved once more at the end, in case its file has gone. If that fails, as when another editor has changed the file since, the table is printed and the exit code is 1, unless a signal ended the run. That holds even if the other editor carried on from my saved table.
 - Undo goes back as far as the start of the run.
 
 ### Steps
 - A band's Step is 0.05, 0.10 or none, and is one of its charges. Any other typed value, even 0, is refused with "Type 0.05 or 0.10, or leave it empty." Any other saved one, in the table or the tariff in force, is refused on opening.
 - The whole fee, flat charge included, is worked out to the nearest pesewa. It then goes up to the next multiple of the Step, unless it's already one, or to the cap if that's lower. So a free payment stays free. A Step doesn't round a commission.
+- The cap wins over a Step, so a Cap of 0.53 with a Step of 0.10 charges 0.53.
 - A band that's saved without a Step has none, and so do the sample's.
 - A tariff row whose fee is the same throughout, after its Step, gives just that fee. Any other row with a Step says what it's rounded up to. Only a tariff with such a row says which rounding comes first.
 - At 80 by 24, the sample's bands fit without scrolling sideways.

@@ -35,11 +35,13 @@ The argument is a folder. The table is saved there as table.json whenever it cha
 
 Every export is refused if something else has changed table.json since this editor last read or saved it, or if it's there and can't be read. Quit and open it again. A missing table.json, or a save that failed for a reason such as a full disk, doesn't stop an export. A change in the instant between the check and the export may be missed.
 
+**t exports the table on the screen, even if it's a proposal.** The export isn't marked, and later edits don't change it. A table.json or an export that's a link out of the folder is refused.
+
 In the sample, band 2 loses money. Press Down, then Right six times, and type `.5` and Enter. Its flag goes, and net revenue rises by 4,300.00.
 
-A fee is the band's flat charge plus its rate of the amount, rounded up to its Step if it has one, and no more than its cap. A commission is the agent's flat sum plus the agent's rate of the amount. A band's flags are `loss`, and `easy` if two or three payments in place of one save at least the "Easy saving". A band with neither has `splits` if some other split saves anything.
+A fee is the band's flat charge plus its rate of the amount, rounded up to its Step if it has one, and no more than its cap. A commission is the agent's flat sum plus the agent's rate of the amount. A band's flags are `loss`, and `easy` if two or three payments in place of one save at least the "Easy saving". A band with neither has `splits` if some other split saves anything. A saving that takes four or more payments is only listed, and isn't in review.txt's bands or in Fees at risk.
 
-A Step of 0.05 or 0.10 spares agents small change. The fee is worked out to the nearest pesewa, and then goes up to the next multiple of the Step, unless it's already one. At 1% with a Step of 0.10, 60.49 costs 0.60 and 60.50 costs 0.70. **A Step never takes a fee above the cap,** so a Cap of 0.53 still charges 0.53. For round fees throughout, make the Cap a multiple of the Step.
+A Step of 0.05 or 0.10 spares agents small change. The fee is worked out to the nearest pesewa, and then goes up to the next multiple of the Step, unless it's already one. At 1% with a Step of 0.10, 60.49 costs 0.60 and 60.50 costs 0.70. **A Step never takes a fee above the cap,** so a Cap of 0.53 with a Step of 0.10 charges 0.53. For round fees throughout, make the Cap a multiple of the Step.
 
 Splits are checked up to 2,000 cedis at first, and you can raise that to 10,000, where a change takes about half a second. A band with no other flag has `unchecked` if it holds a permitted whole-cedi amount that's above the limit, or in an overlap. The findings, the list of splits and review.txt name every band that holds one above the limit, flagged or not.
 
