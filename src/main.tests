@@ -794,3 +794,44 @@ test "with Steps too, the largest rise and cut are found among a hundred million
       + "largest cut 98.00 at 999,500.67, from 7,496.30 to 7,398.30",
   )
 }
+
+// The keys that leave a proposal in the table, with the cursor on band 4's Flat.
+fn propose() -> Text { "{set_band(4, :rate, "1.5%")}\x1b[D" }
+
+const paste_of_y = "\x1b[200~Y\x1b[201~"
+
+test "a word that's typed in a cell doesn't replace the tariff in force" {
+  var editor = editor_after_f()
+  _ = editor.press(propose())
+  asking = editor.press(each("free\r", "flat\r", "fifty\r", "f{paste_of_y}"))
+  expect asking.contains("(+16,000.00 from") and asking.contains("Replace the tariff in force")
+  screen = editor.press("\x1b")
+  expect screen.contains("(+16,000.00 from") and not screen.contains("Replace")
+  expect editor.state.app.review.bands.size == 5 and Fs.files.is_empty()
+  expect editor.press("fY").contains("(0.00 from")
+  expect editor.press("u").contains("(+16,000.00 from")
+}
+
+test "b and then q doesn't lose a proposal" {
+  run_as_written()
+  Stdin.after(1s, "f{propose()}bq")
+  Stdin.after(2s, "\x03")
+  expect main() == 130 and Stdout.out.contains("Go back to the tariff in force?")
+  var editor = Editor()
+  expect editor.press("").contains("4 500.01 1,000.00 1.00 1.5% ")
+  expect editor.press("bY").contains("4 500.01 1,000.00 1.00 1% ")
+  expect editor.press("u").contains("4 500.01 1,000.00 1.00 1.5% ")
+  screen = editor.press("{set_band(1, :to, "40")}f")
+  expect screen.contains("wasn't set. No band covers 40.01 to 50.00.")
+  expect not screen.contains("Replace")
+}
+
+test "the order in which the bands in force were saved isn't a difference" {
+  run_as_written()
+  reversed = Pricing { ..pricing.sample(), bands: pricing.sample().bands.reversed() }
+  TableFile.new().save("fees", model.with_in_force(pricing.sample(), reversed))
+  var editor = Editor()
+  expect editor.press("b").contains("The table is back to the tariff in force.")
+  expect editor.press("f").contains("This is now the tariff in force.")
+  expect editor.press("u").contains("There's nothing to undo.")
+}
