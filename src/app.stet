@@ -50,6 +50,13 @@ pub type App {
     @review.pricing.in_force == old @review.pricing.in_force
   }
 
+  // Nothing discards a tariff in force unasked.
+  claim every pub method except [undo, redo] {
+    if old @review.pricing.in_force is not none {
+      @review.pricing.in_force == old @review.pricing.in_force
+    }
+  }
+
 pub fn App.new(take pricing: Pricing) -> App {
   review = reviewed(pricing)
   App { opening_net: review.revenue.net(), review }
@@ -150,6 +157,8 @@ pub fn App.set_in_force(edit self) {
 }
 
 pub fn App.go_back_to_in_force(edit self) {
+  claim @review.pricing == old @review.pricing
+
   restored = @review.pricing.as_in_force() else return @refuse(nothing_in_force)
   _ = @change((edit pricing, edit _) => pricing = restored)
   @notice = :done("The table is back to the tariff in force.")

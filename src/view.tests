@@ -1,4 +1,5 @@
 // A Session runs the view with no terminal.
+import random
 import ./band { Band }
 import ./model
 import ./money { Cedis }
@@ -202,6 +203,31 @@ test "whatever is typed, the findings are of the table shown, and undo leads bac
   expect findings.list(app.review) == findings.list(Review(app.review.pricing))
   for _ in choices { app.undo() }
   expect app.review.pricing == start
+}
+
+const pasted_y = "\x1b[200~Y\x1b[201~"
+
+// Draws any letter or symbol, or more often one of the usual keys.
+fn draw_key(edit rng: random.Rng) -> Text {
+  if rng.chance(0.3) { return "{Char(u8(rng.between(32, 126)))}" }
+  usual: List<Text> = ["f", "b", "Y", "1", "\x1b", "\r", "\t", "\x7f", down, right, pasted_y]
+  usual[rng.below(usual.size)]
+}
+
+test "only Y, undo and redo discard a tariff in force, and only they and edits a proposal" (
+  seed: Int,
+) {
+  var app = App(model.small_pair(seed).1), session = ui.Session.new((80, 24), theme)
+  var rng = random.new(seed)
+  for _ in 0..60 {
+    (key, before) = (draw_key(edit rng), app.review.pricing)
+    is_edit = key is "a" | "d" | "j" or app.draft is not none
+    session.send_keys(key, uses_alt: false)
+    _ = render(edit session, edit app)
+    if key is "Y" | "u" | "U" { continue }
+    expect app.review.pricing.in_force == before.in_force
+    expect is_edit or app.review.pricing == before
+  }
 }
 
 test "with no tariff in force, b and c say so and do nothing" {
