@@ -15,6 +15,7 @@
 12. Every typical payment is counted exactly once, as paying more, less or the same, or as not compared.
 13. A Step never lowers a fee, and adds less than one Step to it.
 14. A customer who follows the tariff's words gets the fee that's charged, on every amount.
+15. Undo and redo aside, f and b never discard a tariff in force or a proposal without my Y.
 
 ## Other rules
 - A band includes both its ends, and amounts go by pesewas, so 1 to 50 and 51 to 100 leave a gap.
@@ -56,6 +57,8 @@
 - It's the bands, commissions included, with Smallest and Largest. It has no typical payments, check limit or Easy saving of its own, so both sides use the table's.
 - A gap or an overlap refuses f, and the lowest is named. No export sets it.
 - f and b are each one edit, unless they change nothing, and then there's nothing to undo.
+- If the table's bands, Smallest or Largest differ from the tariff in force, f and b ask first. The order in which bands were saved isn't a difference. An f or b that's refused asks nothing.
+- The question says what would be lost, and which keys answer it. A capital Y goes ahead, and Esc changes nothing. Until then, other keys and pastes do nothing, except Ctrl-C, Ctrl-Z and Ctrl-L.
 - It's saved in table.json with the table. A saved one with a gap or an overlap is refused on opening.
 - With none, b, c and x say "There's no tariff in force. Press f to set one." and do nothing.
 

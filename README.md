@@ -24,8 +24,9 @@ The argument is a folder. The table is saved there as table.json whenever it cha
 | a, d | Add or delete a band or a typical payment |
 | j | Join the selected band's neighbors to it, after you've moved one of its ends |
 | u, U | Undo, redo |
-| f | Keep the bands, with Smallest and Largest, as the tariff in force |
-| b | Put the tariff in force back into the table |
+| f | Keep the bands, with Smallest and Largest, as the tariff in force. It asks before it replaces a different one |
+| b | Put the tariff in force back into the table. It asks before it discards a proposal |
+| Y, Esc | Answer that question: a capital Y goes ahead, and Esc changes nothing. Until then, only Ctrl-C, Ctrl-Z and Ctrl-L work |
 | c | Compare the table with the tariff in force. Esc closes the comparison |
 | s | List every amount that's cheaper in pieces |
 | t | Export the customer tariff, as tariff.txt |

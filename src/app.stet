@@ -25,6 +25,9 @@ pub data Draft { cell: Cell, text: Text }
 // A message that stays until the next key.
 pub type Notice = done(Text) | refused(Text)
 
+// What's waiting for the user's yes, since it would discard a tariff in force or a proposal.
+pub type Question = replace_in_force | go_back
+
 pub const nothing_in_force = "There's no tariff in force. Press f to set one."
 
 pub type App {
@@ -36,6 +39,8 @@ pub type App {
   pub cursor: Cursor = Cursor {},
   pub draft: Draft? = none,
   pub notice: Notice? = none,
+  // No key does anything but answer it, while it's there.
+  pub readonly question: Question? = none,
   // Why the table isn't saved, until it is.
   pub save_failure: Text? = none,
   // The selected row in the list of splits, while that's open.
@@ -46,12 +51,12 @@ pub type App {
   earlier: List<Frozen<Pricing>> = [],
   undone: List<Frozen<Pricing>> = [],
 }
-  claim every pub method except [set_in_force, undo, redo] {
+  claim every pub method except [set_in_force, answer_yes, undo, redo] {
     @review.pricing.in_force == old @review.pricing.in_force
   }
 
   // Nothing discards a tariff in force unasked.
-  claim every pub method except [undo, redo] {
+  claim every pub method except [answer_yes, undo, redo] {
     if old @review.pricing.in_force is not none {
       @review.pricing.in_force == old @review.pricing.in_force
     }
@@ -134,35 +139,75 @@ pub fn App.delete_payment(edit self) {
   _ = @change((edit pricing, edit cursor) => _ = pricing.payments.remove(cursor.payment))
 }
 
+// Whether `after` has the bands and the permitted amounts of `before` as its tariff in force.
+spec fn is_put_in_force(before: Pricing, after: Pricing) -> Bool {
+  after.in_force is some(kept)
+    and is_permutation(kept.bands, before.bands)
+    and kept.smallest == before.limits.smallest
+    and kept.largest == before.limits.largest
+}
+
 pub fn App.set_in_force(edit self) {
-  claim if coverage.is_covered_once(old @review.pricing) {
-    @review.pricing.in_force is some(kept)
-      and kept.bands == old @review.pricing.bands
-      and kept.smallest == old @review.pricing.limits.smallest
-      and kept.largest == old @review.pricing.limits.largest
+  claim if not coverage.is_covered_once(old @review.pricing) {
+    @review.pricing == old @review.pricing and @question == old @question
+  } else if old @review.pricing.is_proposal() {
+    @review.pricing == old @review.pricing and @question == :replace_in_force
   } else {
-    @review.pricing == old @review.pricing
+    is_put_in_force(old @review.pricing, @review.pricing) and @question == old @question
   }
 
+  if @review.faults.is_empty() and @review.pricing.is_proposal() {
+    @question = :replace_in_force
+  } else {
+    @put_in_force()
+  }
+}
+
+fn App.put_in_force(edit self) {
   if @review.faults.first() is some(fault) {
     return @refuse("The tariff in force wasn't set. {findings.of_fault(fault).text}")
   }
 
-  _ = @change((edit pricing, edit _) => {
-    (smallest, largest) = (pricing.limits.smallest, pricing.limits.largest)
-    pricing.in_force = InForce { smallest, largest, bands: pricing.bands }
-  })
+  if @review.pricing.in_force is none or @review.pricing.is_proposal() {
+    _ = @change((edit pricing, edit _) => {
+      (smallest, largest) = (pricing.limits.smallest, pricing.limits.largest)
+      pricing.in_force = InForce { smallest, largest, bands: pricing.bands }
+    })
+  }
 
   @notice = :done("This is now the tariff in force.")
 }
 
 pub fn App.go_back_to_in_force(edit self) {
   claim @review.pricing == old @review.pricing
+  claim @question == if old @review.pricing.is_proposal() { :go_back } else { old @question }
 
+  if @review.pricing.is_proposal() { @question = :go_back } else { @restore_in_force() }
+}
+
+fn App.restore_in_force(edit self) {
   restored = @review.pricing.as_in_force() else return @refuse(nothing_in_force)
-  _ = @change((edit pricing, edit _) => pricing = restored)
+  if @review.pricing.is_proposal() { _ = @change((edit pricing, edit _) => pricing = restored) }
   @notice = :done("The table is back to the tariff in force.")
 }
+
+pub fn App.answer_yes(edit self) {
+  claim if old @question == :replace_in_force and coverage.is_covered_once(old @review.pricing) {
+    is_put_in_force(old @review.pricing, @review.pricing)
+  } else if old @question == :go_back {
+    @review.pricing.in_force == old @review.pricing.in_force
+  } else {
+    @review.pricing == old @review.pricing
+  }
+
+  match @question.take() {
+    some(:replace_in_force) => @put_in_force()
+    some(:go_back) => @restore_in_force()
+    none => {}
+  }
+}
+
+pub fn App.answer_no(edit self) { @question = none }
 
 // Opens the list of splits at the first that's in the selected band or above it.
 pub fn App.open_splits(edit self) {

@@ -1,6 +1,7 @@
+import ./band { Band }
 import ./model
 import ./money
-import ./pricing { Limits }
+import ./pricing { Limits, sample }
 
 type Row = Int where 0 <= it <= 5
 type Typed = Int where -1 <= it <= 25
@@ -15,8 +16,8 @@ type Step =
   | join(Row)
   | add_payment(Row)
   | delete_payment(Row)
-  | set_in_force
-  | go_back
+  | set_in_force(is_meant: Bool)
+  | go_back(is_meant: Bool)
   | undo
   | redo
 
@@ -32,6 +33,15 @@ fn App.enter(edit self, cell: Cell, typed: Str, edit expected: Pricing) {
   cell.set(edit expected, typed)
 }
 
+// Expects this question if the table is a proposal, and answers it. Returns whether it said yes.
+fn App.answer_any(edit self, question: Question, is_meant: Bool, before: Pricing) -> Bool {
+  is_asked = model.is_proposal(before)
+  expect @question == if is_asked { question } else { none }
+  expect not is_asked or @review.pricing == before
+  if is_meant { @answer_yes() } else { @answer_no() }
+  is_asked and is_meant
+}
+
 // Takes the step in the editor, and then edits `expected`. Fails if the edit should be refused.
 fn App.take_step(edit self, step: Step, edit expected: Pricing) {
   match step {
@@ -43,7 +53,7 @@ fn App.take_step(edit self, step: Step, edit expected: Pricing) {
       | :join(row)
       | :add_payment(row)
       | :delete_payment(row) => @select(row)
-    :type_limit(_, _) | :set_in_force | :go_back | :undo | :redo => {}
+    :type_limit(_, _) | :set_in_force(_) | :go_back(_) | :undo | :redo => {}
   }
 
   (band, payment) = (@cursor.band, @cursor.payment)
@@ -80,15 +90,20 @@ fn App.take_step(edit self, step: Step, edit expected: Pricing) {
       @delete_payment()
       if has_payments { _ = expected.payments.remove(payment) }
     }
-    :set_in_force => {
+    :set_in_force(is_meant) => {
       @set_in_force()
       if not model.is_covered(expected) { fail Refusal { message: "a gap or an overlap" } }
+      if not @answer_any(:replace_in_force, is_meant, expected) and expected.in_force is not none {
+        return
+      }
+
       (smallest, largest) = (expected.limits.smallest, expected.limits.largest)
       expected.in_force = InForce { smallest, largest, bands: expected.bands }
     }
-    :go_back => {
+    :go_back(is_meant) => {
       @go_back_to_in_force()
       kept = expected.in_force else fail Refusal { message: "nothing in force" }
+      if not @answer_any(:go_back, is_meant, expected) { return }
       expected.limits = Limits { ..expected.limits, smallest: kept.smallest, largest: kept.largest }
       expected.bands = kept.bands
     }
@@ -98,7 +113,7 @@ fn App.take_step(edit self, step: Step, edit expected: Pricing) {
 }
 
 test "edits, undo and redo agree with a plain list of tables" (seed: Int, steps: [Step; 20]) {
-  var app = App(model.small_table(seed))
+  var app = App(each(model.small_table(seed), model.small_pair(seed).1))
   var history: List<Pricing> = [app.review.pricing], at = 0
   for step in steps {
     var expected = copy history[at], is_refused = false
@@ -114,9 +129,22 @@ test "edits, undo and redo agree with a plain list of tables" (seed: Int, steps:
       history.push(expected)
     }
 
-    expect app.review.pricing == history[at]
+    expect app.review.pricing == history[at] and app.question is none
     expect (app.notice is some(:refused(_))) == is_refused
     expect app.cursor.band < max(history[at].bands.size, 1)
     expect app.cursor.payment < max(history[at].payments.size, 1)
   }
+}
+
+test "bands that start together, or are repeated, are compared in any order" {
+  // These are above the largest payment, so they aren't an overlap.
+  (one, other) = (Band { from: 20_000, to: 20_001 }, Band { from: 20_000, to: 20_001, flat: 1 })
+  (kept, proposed, is_asked) = each(
+    ([one, one, other], [other, one, one], false),
+    ([one, one, other], [one, other, other], true),
+  )
+  proposal = Pricing { ..sample(), bands: sample().bands + proposed }
+  var app = App(model.with_in_force(proposal, Pricing { ..proposal, bands: sample().bands + kept }))
+  if each(false, true) { app.set_in_force() } else { app.go_back_to_in_force() }
+  expect (app.question is not none) == is_asked and app.earlier.is_empty()
 }

@@ -23,6 +23,9 @@ claim never uses files except [
   TableFile.save,
 ]
 
+// Only the user's Y says yes to a question.
+claim never uses App.answer_yes except [view.answer]
+
 // Edits the fee table in FOLDER, starting from a sample if there's none.
 data Options { folder: cli.File }
 

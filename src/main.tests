@@ -90,7 +90,7 @@ test "the tariff in force is there next time, and no export sets it" {
   expect main() == 0 and TableFile.new().load("fees") == pricing.sample()
   Stdin.after(1s, "f2\rq")
   expect main() == 0 and saved_start() == 2
-  Stdin.after(1s, "bq")
+  Stdin.after(1s, "bYq")
   expect main() == 0 and saved_start() == 1
 }
 
@@ -520,6 +520,7 @@ table Keystroke | bytes: Str {
   undo          | "u"
   set_in_force  | "f"
   go_back       | "b"
+  yes           | "Y"
   compare       | "c"
 }
 
@@ -602,7 +603,7 @@ test "a higher rate's gain is all at risk, and is still shown after reopening" {
   _ = editor.press(set_limit(:easy_saving, "4.01"))
   editor.expect_comparison(["Fees at risk 0.00 64,000.00"], rise)
 
-  screen = editor.press("b")
+  screen = editor.press("bY")
   expect screen.contains("4 500.01 1,000.00 1.00 1% ") and screen.contains("800.00 8,000")
   expect screen.contains("Easy saving 4.01")
   editor.expect_comparison([], "No fee changes.")
@@ -771,11 +772,11 @@ test "a Step is compared, kept by f, saved and put back by b" {
     "50.01 to 250.00: largest rise 0.09 at 50.50, from 0.51 to 0.60",
   )
 
-  _ = editor.press("f\x7f\r")
+  _ = editor.press("fY\x7f\r")
   expect save_or_print("fees", edit editor.state)
   editor = Editor()
   editor.expect_comparison([], "50.01 to 250.00: largest cut 0.09 at 50.50, from 0.60 to 0.51")
-  expect editor.press("b").contains("2 50.01 250.00 0.00 1% none 0.10")
+  expect editor.press("bY").contains("2 50.01 250.00 0.00 1% none 0.10")
 }
 
 test "with Steps too, the largest rise and cut are found among a hundred million amounts" {
@@ -803,7 +804,7 @@ const paste_of_y = "\x1b[200~Y\x1b[201~"
 test "a word that's typed in a cell doesn't replace the tariff in force" {
   var editor = editor_after_f()
   _ = editor.press(propose())
-  asking = editor.press(each("free\r", "flat\r", "fifty\r", "f{paste_of_y}"))
+  asking = editor.press(each("free\r", "flat\r", "fifty\r", "fix\r", "f{paste_of_y}"))
   expect asking.contains("(+16,000.00 from") and asking.contains("Replace the tariff in force")
   screen = editor.press("\x1b")
   expect screen.contains("(+16,000.00 from") and not screen.contains("Replace")

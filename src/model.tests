@@ -39,6 +39,15 @@ pub fn fee(pricing: Pricing, amount: Int) -> Int? {
   if is_permitted(pricing, amount) { fee_in(band, amount) } else { none }
 }
 
+// Whether the table differs from its tariff in force, by more than the order of the bands.
+pub fn is_proposal(pricing: Pricing) -> Bool {
+  kept = pricing.in_force else return false
+  var unmatched = copy kept.bands
+  for band in pricing.bands { _ = unmatched.remove(unmatched.find(band) else return true) }
+  not unmatched.is_empty()
+    or (kept.smallest, kept.largest) != (pricing.limits.smallest, pricing.limits.largest)
+}
+
 pub fn is_covered(pricing: Pricing) -> Bool {
   for amount in pricing.limits.smallest.units..=pricing.limits.largest.units {
     if fee(pricing, amount) is none { return false }

@@ -88,6 +88,23 @@ pub fn Pricing.as_in_force(self) -> Pricing? {
   Pricing { ..self, limits, bands: kept.bands }
 }
 
+// Whether there's a tariff in force, and the table's bands or permitted amounts differ from it.
+// The order of the bands isn't a difference.
+pub fn Pricing.is_proposal(self) -> Bool {
+  claim result
+    == (@in_force is some(kept)
+      and not (kept.smallest == @limits.smallest
+        and kept.largest == @limits.largest
+        and is_permutation(kept.bands, @bands)))
+
+  kept = @in_force else return false
+  kept.smallest != @limits.smallest
+    or kept.largest != @limits.largest
+    or (kept.bands + @bands).any(band => {
+      kept.bands.count(other => other == band) != @bands.count(other => other == band)
+    })
+}
+
 // A made-up table to start from. It has some of each kind of problem with its prices.
 pub fn sample() -> Pricing {
   Pricing {

@@ -2,7 +2,7 @@
 import unicode
 import extra/term_ui as ui
 import extra/tui { Run, Style }
-import ./app { App, Draft }
+import ./app { App, Draft, Question }
 import ./cells { BandField, Cell, LimitField, PaymentField }
 import ./changes
 import ./findings
@@ -25,7 +25,7 @@ pub const theme = ui.Theme { selection: strong, inactive_selection: plain }
 pub fn show(edit app: App) {
   ui.intercept_keys(event => {
     app.notice = none
-    type_in_draft(edit app, event)
+    if app.question is none { type_in_draft(edit app, event) } else { answer(edit app, event) }
   })
 
   ui.autofocus("bands")
@@ -78,16 +78,28 @@ fn type_in_draft(edit app: App, event: tui.Event) -> Bool {
     :key(:escape, _) => app.draft = none
     :key(:enter, _) => _ = app.accept_draft()
     :key(:up | :down | :left | :right | :tab, _) => return not app.accept_draft()
-    :key(:char('c' | 'l' | 'z'), :ctrl) => return false
-    else => {}
+    else => return not always_works(event)
   }
 
   true
 }
 
+// Returns true if the question took the event. It takes the rest of a stray word, too.
+pub fn answer(edit app: App, event: tui.Event) -> Bool {
+  claim if event is not :key(:char('Y'), :plain) { app.review.pricing == old app.review.pricing }
+
+  if event is :key(:char('Y'), :plain) { app.answer_yes() }
+  if event is :key(:escape, _) { app.answer_no() }
+  not always_works(event)
+}
+
+// These end, redraw and suspend the editor.
+fn always_works(event: tui.Event) -> Bool { event is :key(:char('c' | 'l' | 'z'), :ctrl) }
+
 fn footer(app: App) {
   ui.column(padding: (1, 0), () => {
     messages(app)
+    if app.question is some(question) { return question_lines(question) }
     if app.notice is none { ui.label(focused_cell(app)?.hint() else "", style: muted) }
     if app.draft is some(draft) {
       ui.styled_text([
@@ -113,6 +125,26 @@ fn footer(app: App) {
       ])
     }
   })
+}
+
+fn question_lines(question: Question) {
+  (asked, at_stake, action) = match question {
+    :replace_in_force => (
+      "Replace the tariff in force with this table?",
+      "The tariff that's now in force would be lost.",
+      "replace it",
+    )
+    :go_back => (
+      "Go back to the tariff in force?",
+      "The proposal's bands, Smallest and Largest would be lost.",
+      "go back",
+    )
+  }
+
+  ui.text(asked, style: Style { ..doubtful, bold: true, reverse: true })
+  ui.text(at_stake, style: doubtful)
+  key_line([("Capital Y", action), ("Esc", "cancel")])
+  ui.label("")  // The footer keeps its height.
 }
 
 fn messages(app: App) {

@@ -250,7 +250,7 @@ test "b puts back the bands and the permitted amounts, and nothing else, as one 
     == Limits { smallest: 25, largest: 9_000, check_up_to: 900, easy_saving: 4.01 }
   expect edited.bands[3].rate == 1.5 and edited.payments[4].count == 8_000
 
-  expect type_into(edit app, "b").text().contains("The table is back to the tariff in force.")
+  expect type_into(edit app, "bY").text().contains("The table is back to the tariff in force.")
   limits = Limits { ..edited.limits, smallest: 1, largest: 10_000 }
   expect app.review.pricing == Pricing { ..edited, limits, bands: sample().bands }
   _ = type_into(edit app, "u")
@@ -276,8 +276,30 @@ test "u takes the tariff in force away again, and U brings it back" {
     .contains("83,750.00 (0.00 from the tariff in force)")
 }
 
+test "a question says what would be lost, and which keys answer it" {
+  (key, words) = each(
+    ("f", "The tariff that's now in force would be lost. Capital Y replace it Esc cancel"),
+    ("b", "bands, Smallest and Largest would be lost. Capital Y go back Esc cancel"),
+  )
+  change = each(raise_rate, "{back_tab}2\r", "{back_tab}{right}9000\r")
+  expect squeezed(screen_of(sample(), "f{change}{key}").replace("\n", " ")).ends_with(words)
+}
+
+test "a change to the payments, the check limit or the Easy saving brings no question" {
+  change = each("\t7\r", "{back_tab}{right}{right}7\r", "{back_tab}{right.repeat(3)}7\r")
+  expect screen_of(sample(), "f{change}{each("f", "b")}u") == screen_of(sample(), "f{change}u")
+}
+
+test "until a question is answered, no other key or paste does anything" (seed: Int) {
+  var rng = random.new(seed)
+  keys = List.filled_by(40, _ => draw_key(edit rng)).filter(key => key is not "Y" | "\x1b").join("")
+  (start, asking) = (model.awkward_table(), each("f", "b"))
+  expect screen_of(start, "f{down}a{asking}{keys}") == screen_of(start, "f{down}a{asking}")
+  expect screen_of(start, "f{down}a{asking}{keys}\x1b2\r") == screen_of(start, "f{down}a2\r")
+}
+
 test "b leaves the cursor on a band, though there are fewer" {
-  expect cursor_after("f{down.repeat(4)}aab") == "1,000.01"
+  expect cursor_after("f{down.repeat(4)}aabY") == "1,000.01"
 }
 
 test "a gap or an overlap refuses f, which names the lowest and keeps the tariff in force" {
@@ -298,8 +320,8 @@ test "c opens the comparison, no key edits the table behind it, and Esc goes bac
 }
 
 test "the comparison is of the table as it is each time that it's opened" {
-  expect screen_of(sample(), "f{raise_rate}c\x1bbc").contains("No fee changes.")
-  expect screen_of(sample(), "f{raise_rate}bc\x1buc").contains("largest rise 5.00")
+  expect screen_of(sample(), "f{raise_rate}c\x1bbYc").contains("No fee changes.")
+  expect screen_of(sample(), "f{raise_rate}bYc\x1buc").contains("largest rise 5.00")
 }
 
 test "s lists the splits, and Esc goes back to the same cell" {
