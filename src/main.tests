@@ -836,3 +836,61 @@ test "the order in which the bands in force were saved isn't a difference" {
   expect editor.press("f").contains("This is now the tariff in force.")
   expect editor.press("u").contains("There's nothing to undo.")
 }
+
+const copy_notice = "Edits that couldn't be saved are in "
+
+test "closing the terminal keeps a table that can't be saved, and the copy opens" {
+  run_as_written()
+  Stdin.after(1s, "f")
+  Stdin.after(3s, set_band(1, :flat, "7"))
+  Signals.after(5s, :hup)
+  (_, older) = tasks.all(
+    () => main(),
+    () => {
+      _ = tasks.sleep(2s)
+      kept = io.read("fees/table.json")
+      _ = tasks.sleep(2s)
+      io.save("fees/table.json", kept)
+      kept
+    },
+  )
+
+  expect Signals.exit_signal == :hup and io.read("fees/table.json") == older
+  expect io.list_names("fees") == ["table.json", "unsaved-1.json"]
+  var editor = Editor()
+  screen = editor.wait()
+  expect screen.contains("1 1.00 50.00 0.50 ") and screen.contains("{copy_notice}unsaved-1.json.")
+  expect not editor.press("z").contains(copy_notice)
+
+  io.rename("fees/unsaved-1.json", "fees/table.json")
+  editor = Editor()
+  restored = editor.press("")
+  expect restored.contains("Net GHS 327,750.00 (+260,000.00 from the tariff in force)")
+  expect restored.contains("1 1.00 50.00 7.00 ") and not restored.contains("unsaved")
+}
+
+fn add_space_to_table() {
+  io.save("fees/table.json", "{io.read_text("fees/table.json")} ")
+}
+
+test "a copy takes the next number, however the run ends, and leaves the other files alone" {
+  run_as_written()
+  TableFile.new().save("fees", pricing.sample())
+  io.save("fees/unsaved-2.json", "an earlier copy")
+  theirs = "{io.read_text("fees/table.json")} "
+  Stdin.after(2s, set_band(1, :flat, "7"))
+  if each(true, false) { Stdin.after(3s, each("q", "\x03")) } else { Signals.after(3s, :term) }
+
+  code = main_beside(() => {
+    _ = tasks.sleep(1s)
+    add_space_to_table()
+  })
+
+  expect code == 1 and Stdout.out.contains(`"flat": 7.00`)
+  expect Log.lines.any(line => line.contains("unsaved-3.json"))
+  expect json.decode_saved<Pricing>(io.read("fees/unsaved-3.json")).bands[0].flat == 7
+  expect io.read_text("fees/table.json") == theirs
+  expect io.read_text("fees/unsaved-2.json") == "an earlier copy"
+  var reopened = Editor()
+  expect reopened.press("").contains("{copy_notice}unsaved-3.json.")
+}
