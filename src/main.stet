@@ -140,6 +140,9 @@ fn save_or_print(folder: Path, edit state: State) -> Bool {
   // An earlier save doesn't count, since anything may have happened to the file after it.
   claim if old state.is_edited() { TableFile.save returned _ or Console.print called }
 
+  // Printing isn't enough, since the terminal may have gone.
+  claim if old state.is_edited() { TableFile.save returned _ or io.save_new called }
+
   if state.is_edited() or not state.is_saved() { state.save(folder) }
   reason = state.app.save_failure else return true
   Console.print(json.pretty(json.encode(state.app.review.pricing)))

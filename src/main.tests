@@ -894,3 +894,77 @@ test "a copy takes the next number, however the run ends, and leaves the other f
   var reopened = Editor()
   expect reopened.press("").contains("{copy_notice}unsaved-3.json.")
 }
+
+type Happening = edit_flat | undo | change_table | remove_table | deny_table | add_copy(u8)
+type RunEnd = quit | ctrl_c | end_of_input | hang_up | terminate
+
+// Band 1's Flat in a file, if it holds a table.
+fn flat_in(path: Str) -> money.Cedis? {
+  table_there = json.decode_saved<Pricing>(try Fs.files.get(path)) catch _ { return none }
+  table_there.bands[0].flat
+}
+
+// Each comes just before its second. Returns whether an edit was ever saved, and the files.
+fn disturb_files(happenings: [Happening]) -> (Bool, Map<Text, List<u8>>) {
+  var has_saved_edit = false
+  _ = tasks.sleep(900ms)
+  for happening in happenings {
+    match happening {
+      :edit_flat | :undo => {}
+      :change_table => Fs.write_file("fees/table.json", "their work".bytes)
+      :remove_table => if Fs.denied.is_empty() { io.remove("fees/table.json") }
+      :deny_table => Fs.denied = ["fees/table.json"]
+      :add_copy(number) => io.save("fees/unsaved-{number}.json", "an earlier copy")
+    }
+
+    _ = tasks.sleep(1s)
+    if flat_in("fees/table.json") is some(flat) and flat != 0.01 { has_saved_edit = true }
+  }
+
+  (has_saved_edit, Fs.files)
+}
+
+test "whatever happens to its file and however the run ends, an edited table is in the folder" (
+  happenings: [Happening; 6],
+  end: RunEnd,
+) {
+  run_as_written()
+  TableFile.new().save("fees", model.awkward_table())
+  var flats: List<money.Cedis> = [0.01]
+  for at, happening in happenings {
+    if happening is :edit_flat {
+      Stdin.after(1s * (at + 1), "\x1b[C\x1b[C{at + 1}\r\x1b[D\x1b[D")
+      flats.push(money.Cedis(at + 1))
+    } else if happening is :undo {
+      Stdin.after(1s * (at + 1), "u")
+      flats.truncate(max(flats.size - 1, 1))
+    }
+  }
+
+  match end {
+    :quit => Stdin.after(8s, "q")
+    :ctrl_c => Stdin.after(8s, "\x03")
+    :end_of_input => {
+      Stdin.after(8s, "z")
+      Stdin.stays_open = false
+    }
+    :hang_up => Signals.after(8s, :hup)
+    :terminate => Signals.after(8s, :term)
+  }
+
+  (code, (has_saved_edit, before)) = tasks.all(() => main(), () => disturb_files(happenings))
+  highest =
+    happenings.map(happening => if happening is :add_copy(n) { Int(n) } else { 0 }).max() else 0
+  (is_edited, next_copy) = (flats.size > 1, "fees/unsaved-{highest + 1}.json")
+  expect not is_edited
+    or flat_in(if code == 1 { next_copy } else { "fees/table.json" }) == flats.last()
+
+  // An undo is an edit too, once what it undoes has been saved.
+  expect flat_in(next_copy)
+    == if code == 1 and (is_edited or has_saved_edit) { flats.last() } else { none }
+  for path, contents in Fs.files {
+    expect path == next_copy
+      or before.get(path) == contents
+      or (path == "fees/table.json" and code != 1)
+  }
+}
