@@ -16,6 +16,7 @@
 13. A Step never lowers a fee, and adds less than one Step to it.
 14. A customer who follows the tariff's words gets the fee that's charged, on every amount.
 15. Undo and redo aside, f and b never discard a tariff in force or a proposal without my Y.
+16. An edited table that can't be saved at closing is kept in a copy, if one can be written. A copy never replaces a file.
 
 ## Other rules
 - A band includes both its ends, and amounts go by pesewas, so 1 to 50 and 51 to 100 leave a gap.
@@ -44,6 +45,12 @@
 - A table or an export that's a link out of the folder is refused.
 - A failed save is shown and tried again. An edited table is saved once more at the end, in case its file has gone. If that fails, as when another editor has changed the file since, the table is printed and the exit code is 1, unless a signal ended the run. That holds even if the other editor carried on from my saved table.
 - Undo goes back as far as the start of the run.
+
+### Copies
+- Whenever the last save of an edited table fails, however the run ends, the table is also kept in the folder as unsaved-1.json, or with one more than the highest number there. Renamed to table.json, it opens. The closing message names the copy, or says that it couldn't be written.
+- A table that's back to how it was opened is copied only if an edit was saved in between, since the undo would be lost.
+- Anything that's named unsaved-N.json, where N is digits, counts as a copy, whatever it holds. Only I remove one.
+- Opening a folder that holds a copy says "Edits that couldn't be saved are in unsaved-1.json." until the first key, naming the highest number. A folder that can't be listed opens, and says that it couldn't look.
 
 ### Steps
 - A band's Step is 0.05, 0.10 or none, and is one of its charges. Any other typed value, even 0, is refused with "Type 0.05 or 0.10, or leave it empty." Any other saved one, in the table or the tariff in force, is refused on opening.

@@ -48,6 +48,12 @@ Splits are checked up to 2,000 cedis at first, and you can raise that to 10,000,
 
 **Pieces are whole cedis, so a saving that needs pesewas in its pieces isn't found.** That can happen when bands end in .99. With a fee of 1.00 up to 99.99 and 1.26% from 100 to 199.99, no band is called easily avoided, though 199 sent as 99.50 twice saves 0.51. A Step can cause it too. At 1% with a Step of 0.10, no split is listed, though 31 sent as 10.33, 10.33 and 10.34 saves 0.10.
 
+## If the table can't be saved
+
+The screen says "Not saved", and the editor keeps trying. If the last save of an edited table fails, whether you quit, press Ctrl-C or close the terminal, the table is printed and also kept in the folder as unsaved-1.json. If there are copies already, it gets one more than the highest number. The editor names the highest whenever it opens that folder, until you remove them. To carry on from a copy, rename it to table.json while the editor is closed. It has the tariff in force too.
+
+**A copy can fail too,** as on a full disk or in a folder that you can't write to. The closing message says so, and the printed table is then all that's left. So if you see "Not saved", quit with q before you close the terminal. No copy is made if the editor is killed outright, or the power fails.
+
 ## Comparing a proposal
 
 Press f while the table holds today's fees, and then edit it. The tariff in force is saved with the table, and the bracket beside Net is now the change from its Net. Both sides use the current typical payments, check limit and Easy saving. The comparison, which scrolls if it's long, has:

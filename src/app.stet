@@ -23,7 +23,7 @@ pub data Cursor {
 pub data Draft { cell: Cell, text: Text }
 
 // A message that stays until the next key.
-pub type Notice = done(Text) | refused(Text)
+pub type Notice = done(Text) | refused(Text) | warning(Text)
 
 // What's waiting for the user's yes, since it would discard a tariff in force or a proposal.
 pub type Question = replace_in_force | go_back

@@ -8,7 +8,8 @@ import json
 import screen_io { ScreenIo }
 import terminal
 import extra/term_ui as ui
-import ./app { App }
+import ./app { App, Notice }
+import ./copies
 import ./exports
 import ./pricing { Pricing }
 import ./table_file { TableFile }
@@ -16,6 +17,8 @@ import ./view
 
 // There's no way around the checks on an export, or on replacing the table's file.
 claim never uses files except [
+  copies.keep,
+  copies.latest,
   exports.write_tariff,
   exports.write_review,
   exports.write_changes,
@@ -37,17 +40,32 @@ const time_to_stop = 5s
 const save_interval = 250ms
 
 // `saved` is the table that the file held when it was last read or written.
-type State { app: App, file: TableFile, opened: Pricing, saved: Pricing? }
+type State {
+  app: App,
+  file: TableFile,
+  opened: Pricing,
+  saved: Pricing?,
+  has_saved_edit: Bool = false,
+}
 
 fn open(folder: Path) -> State {
   var file = TableFile.new()
   loaded = file.load(folder)
-  app = App(loaded else pricing.sample())
+  var app = App(loaded else pricing.sample())
+  app.notice = notice_of_copy(folder)
   opened = app.review.pricing
   State { opened, saved: if loaded is none { none } else { opened }, app, file }
 }
 
+fn notice_of_copy(folder: Path) -> Notice? {
+  name = copies.latest(folder) catch e { return :warning("Can't look for unsaved edits: {e}") }
+  :warning("Edits that couldn't be saved are in {try name}.")
+}
+
 fn State.is_edited(self) -> Bool { @opened != @app.review.pricing }
+
+// Once an edit has been saved, undoing it is work that can be lost, too.
+fn State.has_work(self) -> Bool { @is_edited() or @has_saved_edit }
 
 fn State.is_saved(self) -> Bool { @saved == @app.review.pricing }
 
@@ -68,6 +86,7 @@ fn State.save(edit self, folder: Path) {
 
   @saved = @app.review.pricing
   @app.save_failure = none
+  if @is_edited() { @has_saved_edit = true }
 }
 
 // These handlers are here so that the view needs no files.
@@ -122,7 +141,7 @@ fn main() -> u8 {
   folder = options.folder.path()
   var state = open(folder) catch e { return io.report(1, "feebands: can't open table.json: {e}") }
   ending = run_on_screen(folder, edit state) catch e {
-    if state.is_edited() { _ = save_or_print(folder, edit state) }
+    if state.has_work() { _ = save_or_print(folder, edit state) }
     return io.report(1, "feebands: can't use the terminal: {e}")
   }
 
@@ -133,7 +152,7 @@ fn main() -> u8 {
   }
 }
 
-// Returns false if the table couldn't be saved. It's printed then, so that the work isn't lost.
+// Returns false if the table couldn't be saved. It's printed then, and copied if it was edited.
 fn save_or_print(folder: Path, edit state: State) -> Bool {
   claim if result { state.is_saved() } else { Console.print called }
 
@@ -142,10 +161,30 @@ fn save_or_print(folder: Path, edit state: State) -> Bool {
 
   // Printing isn't enough, since the terminal may have gone.
   claim if old state.is_edited() { TableFile.save returned _ or io.save_new called }
+  claim before copies.keep(into, kept) {
+    into == folder
+      and kept == old state.app.review.pricing
+      and old state.has_work()
+      and not (TableFile.save returned _)
+  }
 
   if state.is_edited() or not state.is_saved() { state.save(folder) }
   reason = state.app.save_failure else return true
+
+  // The copy comes first, since a print can block or end the program.
+  outcome = if state.has_work() {
+    "\nfeebands: {keep_copy(folder, state.app.review.pricing)}"
+  } else {
+    ""
+  }
+
   Console.print(json.pretty(json.encode(state.app.review.pricing)))
-  io.print_error("feebands: can't save the table, so it's printed above: {reason}")
+  io.print_error("feebands: can't save the table, so it's printed above: {reason}{outcome}")
   false
+}
+
+// Returns what to tell the user.
+fn keep_copy(folder: Path, pricing: Pricing) -> Text {
+  path = copies.keep(folder, pricing) catch e { return "a copy couldn't be written either: {e}" }
+  "a copy is in {path.display()}"
 }

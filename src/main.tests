@@ -3,7 +3,7 @@ import file_details
 import sockets { FakeSignals }
 import system { FakeDisk, FakeEnv, FakeLog, FakeStdin, FakeStdout }
 import tasks
-import unix { FakeTerminal }
+import unix { FakeStderr, FakeTerminal }
 import ./band { Band }
 import ./cells { BandField, LimitField }
 import ./changes
@@ -19,6 +19,7 @@ with Env = FakeEnv { vars: Map(), arguments: ["fees"] },
   Fs, Disk, FileInfo, FileControl = FakeDisk.new(),
   Log = FakeLog.new(),
   Signals = FakeSignals.new(),
+  Stderr = FakeStderr.new(),
   Stdin = FakeStdin { input: [], stays_open: true },
   Stdout, Console = FakeStdout.new(),
   Terminal = FakeTerminal.new()
@@ -259,6 +260,11 @@ fn main_beside_colleague() -> u8 {
       colleague_raises_fee()
     },
   )
+
+  // All that it may add is a copy of a table that it couldn't save.
+  if code == 1 {
+    expect Fs.files.swap_remove("fees/unsaved-1.json") is not none
+  }
 
   expect Fs.files == theirs
   code
@@ -887,7 +893,7 @@ test "a copy takes the next number, however the run ends, and leaves the other f
   })
 
   expect code == 1 and Stdout.out.contains(`"flat": 7.00`)
-  expect Log.lines.any(line => line.contains("unsaved-3.json"))
+  expect Stderr.bytes.contains("a copy is in fees/unsaved-3.json")
   expect json.decode_saved<Pricing>(io.read("fees/unsaved-3.json")).bands[0].flat == 7
   expect io.read_text("fees/table.json") == theirs
   expect io.read_text("fees/unsaved-2.json") == "an earlier copy"
@@ -967,4 +973,48 @@ test "whatever happens to its file and however the run ends, an edited table is 
       or before.get(path) == contents
       or (path == "fees/table.json" and code != 1)
   }
+}
+
+test "the closing message says so if the copy can't be written either" {
+  run_as_written()
+  TableFile.new().save("fees", pricing.sample())
+  Fs.free_bytes = 0
+  Stdin.after(1s, "2\rq")
+  expect main() == 1 and Stdout.out.contains(`"from": 2.00`)
+  expect Stderr.bytes.contains("a copy couldn't be written either")
+  expect io.list_names("fees") == ["table.json"]
+}
+
+test "a sample that can't be saved is printed, but isn't copied unless it's edited" {
+  run_as_written()
+  Stdin.after(2s, each("q", "2\ruq"))
+  code = main_beside(() => {
+    _ = tasks.sleep(100ms)
+    Fs.write_file("fees/table.json", "their work".bytes)
+  })
+
+  expect code == 1 and Stdout.out.contains(`"from": 1.00`)
+  expect io.list_names("fees") == ["table.json"] and not Stderr.bytes.contains("copy")
+}
+
+test "if a saved Y is undone and that can't be saved, the real tariff is in the copy" {
+  var editor = editor_after_f()
+  _ = editor.press(propose())
+  _ = editor.wait()
+  editor = Editor()
+  opened = editor.state.opened
+  _ = editor.press("fY")
+  _ = editor.wait()
+  add_space_to_table()
+  _ = editor.press("u")
+  expect not save_or_print("fees", edit editor.state)
+  expect json.decode_saved<Pricing>(io.read("fees/unsaved-1.json")) == opened
+}
+
+test "a folder that can't be listed still opens, and says that it may hold a copy" {
+  run_as_written()
+  TableFile.new().save("fees", pricing.sample())
+  file_details.chmod("fees", 0o300)
+  var editor = Editor()
+  expect editor.press("").contains("Can't look for unsaved edits")
 }

@@ -16,6 +16,10 @@ pub ChangedElsewhere is Shown {
   fn text(self) -> LogLine { "something else has changed table.json since it was opened" }
 }
 
+pub fn contents_of(pricing: Pricing) -> List<u8> {
+  "{json.pretty(json.encode(pricing))}\n".into_bytes()
+}
+
 pub fn TableFile.new() -> TableFile { TableFile {} }
 
 // Returns none if there's no table yet.
@@ -49,7 +53,7 @@ fn TableFile.is_ours(self, contents: [u8]) -> Bool { @known.any(ours => ours == 
 pub fn TableFile.save(edit self, folder: Path, pricing: Pricing) {
   claim succeeds == (io.update returned _)
 
-  contents = "{json.pretty(json.encode(pricing))}\n".into_bytes()
+  contents = contents_of(pricing)
   io.make_folders(folder)
   io.update("{folder}/table.json", current => {
     if current is some(bytes) and not @is_ours(bytes) { fail ChangedElsewhere {} }

@@ -151,7 +151,7 @@ fn messages(app: App) {
   if app.save_failure is some(reason) { ui.text("Not saved: {reason}", style: bad) }
   match app.notice {
     some(:done(message)) => ui.text(message, style: Style { color: :green })
-    some(:refused(message)) => ui.text(message, style: bad)
+    some(:refused(message) | :warning(message)) => ui.text(message, style: bad)
     none => {}
   }
 }
