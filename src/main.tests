@@ -1018,3 +1018,17 @@ test "a folder that can't be listed still opens, and says that it may hold a cop
   var editor = Editor()
   expect editor.press("").contains("Can't look for unsaved edits")
 }
+
+test "a save that's stuck behind another program's is shown, and doesn't stop the copy" {
+  run_as_written()
+  TableFile.new().save("fees", pricing.sample())
+  Stdin.after(1s, "2\r")
+  Signals.after(6s, :hup)
+  _ = main_beside(() => io.update("fees/table.json", _ => {
+    _ = tasks.sleep(5s)
+    expect Stdout.out.contains("Not saved")
+    _ = tasks.sleep(time_to_stop)
+    expect Fs.files.has("fees/unsaved-1.json")
+    copy "their work".bytes
+  }))
+}
