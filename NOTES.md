@@ -44,6 +44,7 @@
 - t exports the table on the screen, even if it's a proposal. The export isn't marked, and later edits don't change it.
 - A table or an export that's a link out of the folder is refused.
 - A failed save is shown and tried again. An edited table is saved once more at the end, in case its file has gone. If that fails, as when another editor has changed the file since, the table is printed and the exit code is 1, unless a signal ended the run. That holds even if the other editor carried on from my saved table.
+- A save that has waited a second for another editor's save to finish has failed. A signal that first comes during the last save, or the copy, is ignored.
 - Undo goes back as far as the start of the run.
 
 ### Copies

@@ -6,6 +6,7 @@ import cli
 import io
 import json
 import screen_io { ScreenIo }
+import sockets
 import terminal
 import extra/term_ui as ui
 import ./app { App, Notice }
@@ -168,23 +169,19 @@ fn save_or_print(folder: Path, edit state: State) -> Bool {
       and not (TableFile.save returned _)
   }
 
-  if state.is_edited() or not state.is_saved() { state.save(folder) }
+  // A signal mustn't cut this short. The print comes after it, since that can block.
+  of_copy = sockets.ignore_signals([:hup, :int, :term, :quit], () => {
+    if state.is_edited() or not state.is_saved() { state.save(folder) }
+    if state.is_saved() or not state.has_work() { return "" }
+    path = copies.keep(folder, state.app.review.pricing) catch e {
+      return "\nfeebands: a copy couldn't be written either: {e}"
+    }
+
+    "\nfeebands: a copy is in {path.display()}"
+  })
+
   reason = state.app.save_failure else return true
-
-  // The copy comes first, since a print can block or end the program.
-  outcome = if state.has_work() {
-    "\nfeebands: {keep_copy(folder, state.app.review.pricing)}"
-  } else {
-    ""
-  }
-
   Console.print(json.pretty(json.encode(state.app.review.pricing)))
-  io.print_error("feebands: can't save the table, so it's printed above: {reason}{outcome}")
+  io.print_error("feebands: can't save the table, so it's printed above: {reason}{of_copy}")
   false
-}
-
-// Returns what to tell the user.
-fn keep_copy(folder: Path, pricing: Pricing) -> Text {
-  path = copies.keep(folder, pricing) catch e { return "a copy couldn't be written either: {e}" }
-  "a copy is in {path.display()}"
 }

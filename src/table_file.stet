@@ -4,6 +4,9 @@ import io
 import json
 import ./pricing { Pricing }
 
+// How long a save waits for another editor's. After a signal, that has to leave time for a copy.
+const longest_wait = 1s
+
 pub type TableFile {
   // What this run may have left in the file: what it last read or saved, and then each save that
   // failed while writing, since one can fail after it has taken effect.
@@ -55,7 +58,7 @@ pub fn TableFile.save(edit self, folder: Path, pricing: Pricing) {
 
   contents = contents_of(pricing)
   io.make_folders(folder)
-  io.update("{folder}/table.json", current => {
+  io.update("{folder}/table.json", wait: longest_wait, current => {
     if current is some(bytes) and not @is_ours(bytes) { fail ChangedElsewhere {} }
     @known.push_unique(contents)
     contents
