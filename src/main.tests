@@ -1032,3 +1032,19 @@ test "a save that's stuck behind another program's is shown, and doesn't stop th
     copy "their work".bytes
   }))
 }
+
+test "a failed save is shown on whichever screen is opened straight after the edit" {
+  var editor = editor_after_f()
+  _ = editor.wait()
+  add_space_to_table()
+  (key, heading) = each(
+    ("s", "Cheaper in pieces"),
+    ("c", changes.heading),
+    ("f", "Replace the tariff in force"),
+    ("b", "Go back to the tariff in force"),
+  )
+  _ = editor.press("{set_band(1, :flat, "7")}{key}")
+  screen = editor.wait()
+  expect screen.contains(heading)
+  expect screen.contains("Not saved: something else has changed table.json since it was opened")
+}
