@@ -675,3 +675,60 @@ test "at 80 by 24, the bracket and all of the comparison can be read, with figur
     expect screens.any(screen => screen.contains(squeezed(line)))
   }
 }
+
+type Rows = Int where 24 <= it <= 40
+
+test "whatever is pressed, a failed save is in sight, at 80 by 24 or more" (
+  seed: Int,
+  columns: Columns,
+  rows: Rows,
+) {
+  var kept = model.wide_table(seed), rng = random.new(seed)
+  kept.limits.largest = kept.bands.map(band => band.to).max() else panic("it has bands")
+  var app = App(
+    model.with_in_force(
+      Pricing { ..kept, limits: Limits { ..kept.limits, smallest: kept.limits.largest } },
+      kept,
+    )
+  )
+  var session = ui.Session.new(each((80, 24), (columns, rows)), theme)
+  app.save_failure = "the disk is full"
+  for _ in 0..60 {
+    _ = render(edit session, edit app)
+
+    // These come from the view itself, so they lead to any screen that's added later.
+    listened_for = session.active_events()
+    if rng.chance(0.5) {
+      session.send_event(listened_for[rng.below(listened_for.size)])
+    } else {
+      session.send_keys(draw_key(edit rng), uses_alt: false)
+    }
+
+    expect render(edit session, edit app).text().contains("Not saved: the disk is full")
+  }
+}
+
+test "a failed save is in sight on a crowded screen, however long its reason" {
+  var crowded = model.awkward_table()
+  crowded.limits.largest = 600
+  for cedis in 7..=600 {
+    crowded.bands.push(Band { from: Cedis(cedis) - 0.99, to: Cedis(cedis) })
+  }
+
+  var app = App(model.with_in_force(crowded, model.awkward_table()))
+  app.save_failure = "a/long/path/".repeat(each(1, 30, 340))
+  keys = each(
+    "",
+    "s",
+    "s\x1b[F",
+    "c",
+    "c\x1b[F",
+    "f",
+    "b",
+    "df",
+    "\x1b[200~{"9".repeat(3_000)}\x1b[201~\r",
+  )
+  screen = type_into(edit app, keys).text()
+  expect screen.contains("Not saved:")
+  expect app.question is none or screen.contains("Capital Y")
+}
