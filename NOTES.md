@@ -17,6 +17,7 @@
 14. A customer who follows the tariff's words gets the fee that's charged, on every amount.
 15. Undo and redo aside, f and b never discard a tariff in force or a proposal without my Y.
 16. An edited table that can't be saved at closing is kept in a copy, if one can be written. A copy never replaces a file.
+17. A failed save is always in sight, on every screen and with either question, at 80 by 24 or more.
 
 ## Other rules
 - A band includes both its ends, and amounts go by pesewas, so 1 to 50 and 51 to 100 leave a gap.

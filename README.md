@@ -50,7 +50,7 @@ Splits are checked up to 2,000 cedis at first, and you can raise that to 10,000,
 
 ## If the table can't be saved
 
-The screen says "Not saved", and the editor keeps trying. If the last save of an edited table fails, whether you quit, press Ctrl-C or close the terminal, the table is printed and also kept in the folder as unsaved-1.json. If there are copies already, it gets one more than the highest number. The editor names the highest whenever it opens that folder, until you remove them. To carry on from a copy, rename it to table.json while the editor is closed. It has the tariff in force too.
+Every screen says "Not saved", and the editor keeps trying. If the last save of an edited table fails, whether you quit, press Ctrl-C or close the terminal, the table is printed and also kept in the folder as unsaved-1.json. If there are copies already, it gets one more than the highest number. The editor names the highest whenever it opens that folder, until you remove them. To carry on from a copy, rename it to table.json while the editor is closed. It has the tariff in force too.
 
 **A copy can fail too,** as on a full disk or in a folder that you can't write to. The closing message says so, and the printed table is then all that's left. So if you see "Not saved", quit with q before you close the terminal. No copy is made if the editor is killed outright, or the power fails.
 

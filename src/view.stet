@@ -409,9 +409,10 @@ const split_columns = [
 ]
 
 fn splits_dialog(edit app: App, selected: Size) {
-  found = app.review.splits
+  review = copy app.review
+  found = review.splits
   ui.dialog("splits", "Cheaper in pieces", width: :fill, height: :fill, () => {
-    scope_heading(findings.scope(app.review))
+    scope_heading(findings.scope(review))
     ui.autofocus("splits")
     app.split_row = ui.table_list("splits", split_columns, found.size, selected, (row, column) => {
       text = split_text(found[row], column)
@@ -422,6 +423,7 @@ fn splits_dialog(edit app: App, selected: Size) {
       )
     })
 
+    messages(app)
     key_line([("↑↓ PgUp PgDn Home End", "move"), ("Esc", "back")])
     if ui.is_pressed(:escape) or ui.is_pressed(:char('s')) or ui.is_pressed(:char('q')) {
       app.split_row = none
