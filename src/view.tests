@@ -97,6 +97,12 @@ test "Enter edits what's there, and Backspace starts from nothing" {
   expect cursor_after("{down.repeat(4)}{right.repeat(4)}\x7f\r") == "none"
 }
 
+test "Ctrl-H erases a digit, and starts from nothing" {
+  screen = screen_of(sample(), "{right}{right}5\x086\r")
+  expect has_row(screen, "1 1.00 50.00 6.00") and screen.contains("Net GHS 287,750.00")
+  expect cursor_after("{down.repeat(4)}{right.repeat(4)}\x08\r") == "none"
+}
+
 test "a value can be pasted into a cell that's being edited" {
   expect cursor_after("\t{right}\x7f\x1b[200~ 1,250\n\x1b[201~\r") == "1,250"
 }
