@@ -236,6 +236,19 @@ test "only Y, undo and redo discard a tariff in force, and only they and edits a
   }
 }
 
+test "wherever it's pressed, Ctrl-H does just what Backspace does" (seed: Int) {
+  var rng = random.new(seed), usual = App(model.small_pair(seed).1), other = copy usual
+  var usual_session = ui.Session.new((80, 24), theme)
+  var other_session = ui.Session.new((80, 24), theme)
+  for _ in 0..60 {
+    key = draw_key(edit rng)
+    usual_session.send_keys(key, uses_alt: false)
+    other_session.send_keys(key.replace("\x7f", "\x08"), uses_alt: false)
+    expect render(edit other_session, edit other).text()
+      == render(edit usual_session, edit usual).text()
+  }
+}
+
 test "with no tariff in force, b and c say so and do nothing" {
   var app = App(sample())
   expect type_into(edit app, each("b", "c", "fub", "fuc"))
