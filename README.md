@@ -20,7 +20,7 @@ The argument is a folder. The table is saved there as table.json whenever it cha
 | Arrows | Move between cells |
 | Tab, Shift-Tab | Move between the bands, the typical payments, the findings and the line of limits at the top |
 | A digit, a symbol or a paste | Start a new value. Enter, Tab or an arrow accepts it, and Esc drops it |
-| Enter, Backspace | Edit the value that's there, or start from nothing. An empty Cap or Step is none |
+| Enter, Backspace | Edit the value that's there, or start from nothing. An empty Cap or Step is none. Ctrl-H is the same as Backspace |
 | a, d | Add or delete a band or a typical payment |
 | j | Join the selected band's neighbors to it, after you've moved one of its ends |
 | u, U | Undo, redo |

@@ -53,13 +53,14 @@ pub fn show(edit app: App) {
 }
 
 // Letters are commands. Any symbol starts a value, so that ,5 is refused and not taken for 5.
+// Some terminals send Backspace as Ctrl-H.
 fn start_draft_on_key(edit app: App, cell: Cell) {
   ui.on_event(event => {
     text: Text = match event {
       :key(:char(char), :plain) if not unicode.is_letter(char) and char != ' ' => "{char}"
       :paste(pasted) => pasted.trim()
       :key(:enter, :plain) => cell.text(app.review.pricing)
-      :key(:backspace | :delete, :plain) => ""
+      :key(:backspace | :delete, :plain) | :key(:char('h'), :ctrl) => ""
       else => return false
     }
 
@@ -74,7 +75,7 @@ fn type_in_draft(edit app: App, event: tui.Event) -> Bool {
   match event {
     :key(:char(char), :plain) => draft.text.push_char(char)
     :paste(text) => draft.text.add(text.trim())
-    :key(:backspace, _) => _ = draft.text.pop()
+    :key(:backspace, _) | :key(:char('h'), :ctrl) => _ = draft.text.pop()
     :key(:escape, _) => app.draft = none
     :key(:enter, _) => _ = app.accept_draft()
     :key(:up | :down | :left | :right | :tab, _) => return not app.accept_draft()
