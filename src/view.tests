@@ -117,6 +117,27 @@ test "a paste starts a new value" {
   expect cursor_after("{right}{right}\x1b[200~3.25\x1b[201~\r") == "3.25"
 }
 
+test "a spreadsheet's number can be typed or pasted" {
+  largest = "{back_tab}{right}"
+  (moves, number, shown) = each(
+    (largest, "1.5e3", "1,500.00"),
+    (largest, "1.00E+06", "1,000,000.00"),
+    (largest, "1.2345e3", "1,234.50"),
+    (right.repeat(2), "5.00E-01", "0.50"),
+    (right.repeat(3), "7.5E-01", "0.75%"),
+    (right.repeat(5), "5.00E-02", "0.05"),
+    ("\t{right}", "4.5E+04", "45,000"),
+  )
+  keys = "{moves}{each(Text(number), "\x1b[200~{number}\x1b[201~")}\r"
+  expect cursor_after(keys) == shown and not screen_of(sample(), keys).contains("Type ")
+}
+
+test "a number whose value the cell can't hold is refused in the usual words" {
+  expect screen_of(sample(), "{back_tab}{right}{each("1.234567e3", "1.01E+06", "1.500")}\r")
+    .contains("Type cedis from 0 to 1,000,000, with at most two decimals.")
+  expect screen_of(sample(), "\t{right}1.5e0\r").contains("Type a whole number from 0 to")
+}
+
 test "a value has the same effect with or without Backspace first" (choices: [u8; 3]) {
   symbols = "015.,-+−–'(=/%₵".char_list()
   var typed = ""
