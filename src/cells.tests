@@ -1,3 +1,4 @@
+import random
 import ./pricing { sample }
 
 fn every_cell(row: Size) -> List<Cell> {
@@ -84,4 +85,36 @@ test "a value that doesn't fit is refused" {
   var pricing = sample()
   expect cell.set(edit pricing, typed) fails Refusal { .. }
   expect pricing == sample()
+}
+
+// Writes `digits` with a point before the last `decimals` of them.
+fn with_point(digits: Str, decimals: Size) -> Text {
+  padded = digits.pad_start(decimals + 1, '0')
+  "{padded[..padded.size - decimals]}.{padded[padded.size - decimals..]}"
+}
+
+// The table after this is typed, or why it's refused.
+fn outcome(cell: Cell, typed: Str) -> (Pricing, Text?) {
+  var pricing = sample()
+  cell.set(edit pricing, typed) catch refusal { return (pricing, refusal.message) }
+  (pricing, none)
+}
+
+test "in every cell, a number with an exponent does what its value does, written plainly" (
+  seed: Int,
+) {
+  var rng = random.new(seed)
+  for _ in 0..20 {
+    (digits, decimals) = ("{rng.below(Int(10).pow(rng.between(1, 11)))}", rng.below(5))
+    sign = ["", "", "+", "-"][rng.below(4)]
+    plain = "{sign}{with_point(digits, decimals).without_trailing_zeros()}"
+
+    // The same value, with more zeros, and the point somewhere else.
+    (zeros, shown) = ([0, 1, 3, 1_200][rng.below(4)], [0, 1, 2, 7, 1_500][rng.below(5)])
+    number = with_point("{digits}{"0".repeat(zeros)}", shown).trim_suffix(".")
+    power = shown - zeros - decimals
+    marker = ["e", "E"][rng.below(2)] + if power < 0 { "-" } else { ["", "+"][rng.below(2)] }
+    typed = "{sign}{number}{marker}{power.abs().zero_pad(rng.below(6))}"
+    for cell in every_cell(1) { expect outcome(cell, typed) == outcome(cell, plain) }
+  }
 }
