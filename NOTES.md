@@ -34,7 +34,7 @@
 - A commission that equals the fee isn't a loss.
 - Sums go up to 1,000,000.00, counts to a billion and rates to 100%. Sums and rates have two decimals, and a value with more is refused, not rounded.
 - A typed comma has to separate thousands, in a number with no sign. So 1,5 and 0,500 are refused, as is a typed 1.500.
-- A number may have an exponent, as in a spreadsheet, so 1e3 is 1,000.
+- A number may have an exponent, as in a spreadsheet, in any cell. It's then judged by its value, and accepted if the cell can hold that exactly. So 1.2345e3 is 1,234.50, and 1.234567e3 is refused.
 - Any symbol starts a value, so a stray one needs Esc.
 - Alt and a letter acts as Esc and then that letter.
 - Bands are kept in order of their lowest amounts, and can't end before they start.

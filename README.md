@@ -38,6 +38,8 @@ Every export is refused if something else has changed table.json since this edit
 
 **t exports the table on the screen, even if it's a proposal.** The export isn't marked, and later edits don't change it. A table.json or an export that's a link out of the folder is refused.
 
+A number can have a spreadsheet's exponent, as in `1.00E+06`, if the cell can hold its value exactly.
+
 In the sample, band 2 loses money. Press Down, then Right six times, and type `.5` and Enter. Its flag goes, and net revenue rises by 4,300.00.
 
 A fee is the band's flat charge plus its rate of the amount, rounded up to its Step if it has one, and no more than its cap. A commission is the agent's flat sum plus the agent's rate of the amount. A band's flags are `loss`, and `easy` if two or three payments in place of one save at least the "Easy saving". A band with neither has `splits` if some other split saves anything. A saving that takes four or more payments is only listed, and isn't in review.txt's bands or in Fees at risk.
