@@ -15,8 +15,8 @@ fn wait_for(terminal: net.Conn, edit screen: tui.Pane, text: Str) {
   }
 }
 
-// Types each step's keys and waits for its text, and then quits.
-fn edit_table(folder: Path, steps: [(Str, Str)]) {
+// Starts the editor, and types each step's keys and waits for its text.
+fn start_editing(folder: Path, steps: [(Str, Str)]) -> exec.Child {
   program = settings.program("PROGRAM") else panic("PROGRAM isn't set")
   options = exec.Start {
     input: :terminal,
@@ -36,11 +36,30 @@ fn edit_table(folder: Path, steps: [(Str, Str)]) {
     wait_for(terminal, edit screen, text)
   }
 
-  terminal.add("q".bytes)
+  child
+}
 
-  // Read to the end, since it can't end while the terminal's buffer is full.
+// Reads to the end, since it can't end while the terminal's buffer is full.
+fn wait_for_end(child: exec.Child) -> exec.StopResult {
+  terminal = Exec.stream(child, :input) else panic("it has no terminal")
   while tasks.limit_waits(30s, () => terminal.next()) is not none {}
-  if not exec.wait_for_end(child) is :exited(0) { panic("it didn't end cleanly") }
+  exec.wait_for_end(child)
+}
+
+// Types the steps, and then quits.
+fn edit_table(folder: Path, steps: [(Str, Str)]) {
+  child = start_editing(folder, steps)
+  terminal = Exec.stream(child, :input) else panic("it has no terminal")
+  terminal.add("q".bytes)
+  if wait_for_end(child) is not :exited(0) { panic("it didn't end cleanly") }
+}
+
+// Sets band 1's Flat to 7, changes table.json, and hangs up as a terminal that's closed does.
+fn hang_up_on_changed_table(folder: Path) {
+  child = start_editing(folder, [("\x1b[C\x1b[C9\x087.00E+00\r", " 7.00 ")])
+  io.update("{folder}/table.json", current => concat([current else [], " "]))
+  _ = Exec.signal(child, :hup, false)
+  if wait_for_end(child) is not :killed(1) { panic("it didn't end by the hangup") }
 }
 
 fn expect_in(path: Path, wanted: Str) {
@@ -81,6 +100,16 @@ fn main() {
       ("\x1b", "Findings"),
     ])
     expect_in("{folder}/changes.txt", "largest rise 3,980.00 at 799,999.00")
+
+    // At those limits, b and f ask, and a table that can't be saved outlives its terminal.
+    edit_table(folder, [
+      ("b", "Go back to the tariff in force?"),
+      ("\x1bfree\r", "Replace the tariff in force"),
+      ("Y", "(0.00 from the tariff in force)"),
+    ])
+    hang_up_on_changed_table(folder)
+    expect_in("{folder}/unsaved-1.json", `"flat": 7.00`)
+    edit_table(folder, [("", "Edits that couldn't be saved are in unsaved-1.json.")])
 
     // One band covers every amount, and has a different Step on each side.
     right = "\x1b[C"
