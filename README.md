@@ -54,7 +54,7 @@ Splits are checked up to 2,000 cedis at first, and you can raise that to 10,000,
 
 Every screen says "Not saved", and the editor keeps trying. If the last save of an edited table fails, whether you quit, press Ctrl-C or close the terminal, the table is printed and also kept in the folder as unsaved-1.json. If there are copies already, it gets one more than the highest number. The editor names the highest whenever it opens that folder, until you remove them. To carry on from a copy, rename it to table.json while the editor is closed. It has the tariff in force too.
 
-**A copy can fail too,** as on a full disk or in a folder that you can't write to. The closing message says so, and the printed table is then all that's left. So if you see "Not saved", quit with q before you close the terminal. No copy is made if the editor is killed outright, or the power fails.
+**A copy can fail too,** as on a full disk or in a folder that you can't write to. The closing message says so, and the printed table is then all that's left. So if you see "Not saved", quit with q before you close the terminal. No copy is made if the editor is killed outright, or the power fails. A few shared disks can't create a file only if its name is free, and there a copy could replace one that another program makes in the same instant.
 
 ## Comparing a proposal
 
@@ -99,28 +99,31 @@ Writing a sum or a rate in digits, lining up the columns, and the lines above an
 **The tariff in force, and the comparison**
 - Each amount that the tariff in force permits is in exactly one of its bands. That's checked whenever one is set or loaded. The check is proved to catch every gap and overlap, and to raise no false alarm.
 - Setting it keeps the table's bands, Smallest and Largest, or changes nothing if the table has a gap or an overlap. No other edit changes it, apart from undo and redo.
+- Setting it and going back to it ask first exactly when the table's bands, Smallest or Largest differ from it, whatever the bands' order. The one exception is that a gap or an overlap refuses f unasked.
+- Undo and redo aside, a tariff in force is replaced only by a yes to that question, and going back changes the table only then. Only a capital Y gives that yes.
 - Each side's Fees and Commissions are its revenue, as above, on the current typical payments.
 - Each typical payment is counted exactly once, as paying more, less or the same by its two fees, or as not compared if it lacks one.
 - Every amount whose fee changes, or that only one side permits, is in exactly one listed range, and the ranges are in order.
 - "No longer permitted", "no fee" and "newly permitted" are true of every amount in their range.
 - Any other range has a fee that changes. It gives its largest rise if any fee in it goes up, and its largest cut if any goes down. Each comes with the lowest amount where it happens, and the two sides' fees on that amount.
 
-These are only tested: Fees at risk, the payments not checked, where ranges are divided, the bracket beside Net, and going back with b.
+These are only tested: Fees at risk, the payments not checked, where ranges are divided, the bracket beside Net, what b puts back, and that a question keeps other keys from working.
 
 **Files**
 - Every export is made from the table that's being edited, saved or not. An export or a save counts as done exactly when its write succeeded.
 - No export is written until table.json has passed a check. It passes exactly when it's missing, or can be read and matches the editor's record of what it last read, saved or tried to save.
-- As the editor closes, an edited table is saved once more, or else printed. A table that's back to how it was opened doesn't count as edited.
-- Only loading, saving and the three exports touch files.
+- As the editor closes, an edited table is saved once more, or else it's printed and the editor tries to write a copy of it. A table that's back to how it was opened doesn't count as edited here.
+- A copy is only ever written as a new file, and not after a last save that succeeded.
+- Only loading, saving, the copies and the three exports touch files.
 
-These are only tested: which path is written or checked, keeping that record, telling whether the table was edited, the text that's saved or printed, not saving over someone else's file, and that quitting, Ctrl-C and SIGTERM all lead to that last save.
+These are only tested: which path is written or checked, keeping that record, telling whether the table was edited, the text that's saved, copied or printed, the copies' numbers and messages, not saving over someone else's file, and that quitting, Ctrl-C, SIGTERM and closing the terminal all lead to that last save.
 
 ## What's only tested
 
 - **What people read.** On generated tables of up to about 25 cedis, tests read the screen and the exports back, and check their figures against a slow, plain model, src/model.tests. On generated tables with figures of any length, at 80 to 130 columns, they check that the selected band's flags, Net and cursor value are shown in full. At 80 by 24, they check the same of the bracket and the whole comparison. The digits of larger figures, and the wording of gaps and overlaps, have examples.
 - **Ties.** Between splits, one goes to the fewest payments. Between a band's easy splits, it goes to the lowest amount.
-- **Editing.** Generated edits, including f and b, undos and redos are compared with a plain list of tables. Generated keys have to do the same whether they arrive together or one by one. What each key does, typed values, and adding and joining bands have examples.
-- **Saving.** Tests try a failing disk and a power cut at each step, two editors at once, signals, retries, and printing a table that can't be saved. Two editors take turns, but another program's write in the instant before a save can be lost.
+- **Editing.** Generated edits, including f and b, undos and redos are compared with a plain list of tables. Generated keys have to do the same whether they arrive together or one by one. Ctrl-H has to do what Backspace does, and a generated number with an exponent what its plain value does, in every cell. What each key does, other typed values, and adding and joining bands have examples.
+- **Saving.** Tests try a failing disk and a power cut at each step, two editors at once, signals, retries, and printing a table that can't be saved. After generated edits and trouble with the files, an edited table has to be in the folder, however the run ends. "Not saved" has to be in sight after generated keys, from 80 by 24 to 130 by 40. Two editors take turns, but another program's write in the instant before a save can be lost.
 - **Exporting beside someone else.** Two editors take generated turns to edit, save, reopen and export, while the file is removed, replaced or unreadable. Each export has to be refused exactly when the file is there and isn't as that editor last saw it.
 
 The ranges of values are checked at run time, as they're typed or loaded.
