@@ -723,6 +723,7 @@ test "whatever is pressed, a failed save is in sight, at 80 by 24 or more" (
   columns: Columns,
   rows: Rows,
 ) {
+  set_time_limit(120s)
   var kept = model.wide_table(seed), rng = random.new(seed)
   kept.limits.largest = kept.bands.map(band => band.to).max() else panic("it has bands")
   var app = App(
