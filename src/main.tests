@@ -5,10 +5,12 @@ import system { FakeDisk, FakeEnv, FakeLog, FakeStdin, FakeStdout }
 import tasks
 import unix { FakeStderr, FakeTerminal }
 import ./band { Band }
-import ./cells { BandField, LimitField }
 import ./changes
 import ./comparison
 import ./findings
+import ./keyboard {
+  backspace, ctrl_c, down, escape, left, paste, raise_rate, right, set_band, set_limit, set_payment,
+}
 import ./model
 import ./money
 import ./reader
@@ -37,7 +39,7 @@ test "q quits, and the terminal is put back" {
 
 test "Ctrl-C isn't a success" {
   run_as_written()
-  Stdin.after(1s, "\x03")
+  Stdin.after(1s, ctrl_c)
   expect main() == 130
 }
 
@@ -105,7 +107,7 @@ test "a tariff in force that can't be saved is printed at the end" {
 
 test "a folder whose tariff in force has lost a band is refused, and left alone" {
   run_as_written()
-  Stdin.after(1s, "f{"\x1b[B".repeat(2)}dq")
+  Stdin.after(1s, "f{down.repeat(2)}dq")
   expect main() == 0
 
   // The table no longer has band 3, so this is in the tariff in force.
@@ -118,7 +120,7 @@ test "a folder whose tariff in force has lost a band is refused, and left alone"
 
 test "t and r export the table as it has been edited" {
   run_as_written()
-  Stdin.after(1s, "\x1b[C\x1b[C.1\rtrq")
+  Stdin.after(1s, "{set_band(1, :flat, ".1")}trq")
   var edited = pricing.sample()
   edited.bands[0].flat = 0.1
   expect main() == 0
@@ -151,15 +153,15 @@ fn main_beside<E>(meanwhile: concurrent fn() fails E) -> u8 {
 
 test "Ctrl-C while typing drops that value, and saves the ones before it" {
   run_as_written()
-  Stdin.after(1s, "2\r3\x03")
+  Stdin.after(1s, "2\r3{ctrl_c}")
   expect main() == 130 and saved_start() == 2
 }
 
 test "an edit is saved while the list of splits is open, and while keys keep coming" {
   run_as_written()
   Stdin.after(1s, each("2\r", "2\rs"))
-  for tenth in 11..30 { Stdin.after(100ms * tenth, "\x1b[B") }
-  Stdin.after(4s, "\x03")
+  for tenth in 11..30 { Stdin.after(100ms * tenth, down) }
+  Stdin.after(4s, ctrl_c)
   _ = main_beside(() => {
     _ = tasks.sleep(2s)
     expect saved_start() == 2
@@ -197,7 +199,7 @@ test "an undo is saved, at whichever step the save before it failed" {
 
 test "if someone else changes the file, theirs is kept, and mine is printed but not exported" {
   run_as_written()
-  Stdin.after(2s, "\x1b[C\x1b[C.77\r")
+  Stdin.after(2s, set_band(1, :flat, ".77"))
   Stdin.after(3s, "tq")
   code = main_beside(() => {
     _ = tasks.sleep(1s)
@@ -239,8 +241,7 @@ fn Editor.wait(edit self) -> Text {
 
 const stale = "Not exported: something else has changed table.json. Quit and open it again."
 
-// The keys that set band 2's Flat to 0.75, from the first cell.
-const raise_fee = "\x1b[B\x1b[C\x1b[C0.75\r"
+const raise_fee = set_band(2, :flat, "0.75")
 
 // A second editor raises that fee, exports and quits. Returns the files that it leaves.
 fn colleague_raises_fee() -> Map<Text, List<u8>> {
@@ -283,7 +284,7 @@ test "an editor that was left open doesn't export over a colleague's newer fees"
 
 test "a colleague's change is the reason that's given, even if my table has a gap" {
   run_as_written()
-  Stdin.after(2s, "\x1b[C40\r")
+  Stdin.after(2s, set_band(1, :to, "40"))
   Stdin.after(3s, each("t", "r", "tr"))
   Stdin.after(4s, "q")
   expect main_beside_colleague() == 1 and Stdout.out.contains(`"to": 40.00`)
@@ -351,7 +352,7 @@ test "with no tariff in force, b, c and x say so and write nothing, even after a
 test "x exports from the table or the comparison, but not from a value or the list of splits" {
   run_as_written()
   var editor = Editor()
-  expect not editor.press(each("f2x\x1b", "fsxs")).contains("Exported")
+  expect not editor.press(each("f2x{escape}", "fsxs")).contains("Exported")
     and not io.exists("fees/changes.txt")
   expect editor.press(each("x", "cx")).contains("Exported fees/changes.txt")
   expect io.read_text("fees/changes.txt").contains("No fee changes.")
@@ -431,7 +432,7 @@ test "whatever two editors do, one exports unless the file isn't as it last saw 
   var editors = [Editor(), Editor()], seen = [table_on_disk(), table_on_disk()]
   for at, event in events {
     if event is :change_fee(who) | :change_fee_and_save(who) {
-      _ = editors[who].press("\x1b[C\x1b[C{at + 1}\r\x1b[D\x1b[D")
+      _ = editors[who].press(set_band(1, :flat, "{at + 1}"))
     }
 
     before = table_on_disk()
@@ -471,7 +472,7 @@ test "a file that can't be read isn't taken for a new folder" {
 test "edits that are replaced after they were saved are printed at the end" {
   run_as_written()
   Stdin.after(1s, "2\r")
-  Stdin.after(3s, each("q", "\x03"))
+  Stdin.after(3s, each("q", ctrl_c))
   code = main_beside(() => {
     _ = tasks.sleep(2s)
     io.save("fees/table.json", "an older copy")
@@ -507,58 +508,33 @@ test "someone who only looked at the table quits cleanly, whatever has become of
 
 test "Esc drops a value even if the next key arrives with it" {
   run_as_written()
-  Stdin.after(1s, "7\x1b{each("\x1b[B", "\r", "\t", "1\r")}")
-  Stdin.after(2s, "\x03")
+  Stdin.after(1s, "7{escape}{each(down, "\r", "\t", "1\r")}")
+  Stdin.after(2s, ctrl_c)
   expect main() == 130 and saved_start() == 1
 }
 
-table Keystroke | bytes: Str {
-  digit         | "7"
-  point         | "."
-  enter         | "\r"
-  escape        | "\x1b"
-  backspace     | "\x7f"
-  tab           | "\t"
-  down          | "\x1b[B"
-  right         | "\x1b[C"
-  add           | "a"
-  delete        | "d"
-  undo          | "u"
-  set_in_force  | "f"
-  go_back       | "b"
-  yes           | "Y"
-  compare       | "c"
-}
-
 // Returns the table that's saved after these keys, which arrive `pause` apart.
-fn table_after(keys: [Keystroke], pause: Duration) -> Pricing? {
+fn table_after(keys: [Str], pause: Duration) -> Pricing? {
   io.make_folders("fees")
   io.save("fees/table.json", json.encode(model.awkward_table()))
-  for at, key in keys { Stdin.after(1s + pause * at, key.bytes) }
-  Stdin.after(2s + pause * keys.size, "\x03")
+  for at, key in keys { Stdin.after(1s + pause * at, key) }
+  Stdin.after(2s + pause * keys.size, ctrl_c)
   expect main() == 130
   TableFile.new().load("fees")
 }
 
-test "keys do the same whether they arrive together or one by one" (keys: [Keystroke; 20]) {
+test "keys do the same whether they arrive together or one by one" (choices: [u8; 20]) {
   run_as_written()
+  usual = ["7", ".", "\r", escape, backspace, "\t", down, right, "a", "d", "u", "f", "b", "Y", "c"]
+  keys = choices.map(choice => usual[choice % usual.size])
   expect table_after(keys, 0s) == table_after(keys, 1s)
 }
-
-// The keys that type a value into a cell. They start and end in the bands' pane.
-fn set_band(number: Int, field: BandField, typed: Str) -> Text {
-  "\x1b[H{"\x1b[B".repeat(number - 1)}{set_field(Int(field), typed)}"
-}
-
-fn set_limit(field: LimitField, typed: Str) -> Text { "\x1b[Z{set_field(Int(field), typed)}\t" }
-
-fn set_field(at: Size, typed: Str) -> Text { "{"\x1b[D".repeat(7)}{"\x1b[C".repeat(at)}{typed}\r" }
 
 // The comparison has each of the `figures`, and just these ranges, on the screen and in the export.
 fn Editor.expect_comparison(edit self, figures: [Str], ranges: Str) {
   screen = @press("c")
   expect @press("x").contains("Exported fees/changes.txt")
-  _ = @press("\x1b")
+  _ = @press(escape)
   for shown in [screen.replace("┃ ", ""), reader.squeezed(io.read_text("fees/changes.txt"))] {
     for figure in figures { expect shown.contains(" {figure} ") }
     expect shown.contains("Ranges that change {ranges} Net assumes")
@@ -588,7 +564,7 @@ test "just after f, both sides are the same, and so they are after u and U" {
 
 test "a higher rate's gain is all at risk, and is still shown after reopening" {
   var editor = editor_after_f()
-  _ = editor.press(set_band(4, :rate, "1.5%"))
+  _ = editor.press(raise_rate)
   expect save_or_print("fees", edit editor.state)
   editor = Editor()
   expect editor.press("").contains("(+16,000.00 from the tariff in force)")
@@ -601,8 +577,7 @@ test "a higher rate's gain is all at risk, and is still shown after reopening" {
     rise,
   )
 
-  expect editor.press("\t{"\x1b[B".repeat(4)}{set_field(1, "8,000")}\x1b[Z")
-    .contains("(+32,000.00 ")
+  expect editor.press(set_payment(5, :count, "8,000")).contains("(+32,000.00 ")
   editor.expect_comparison(["Fees at risk 32,000.00 64,000.00"], rise)
   _ = editor.press(set_limit(:easy_saving, "4.00"))
   editor.expect_comparison(["Fees at risk 32,000.00 64,000.00"], rise)
@@ -698,8 +673,8 @@ test "a Step starts as none, refuses other sums, and can be emptied again" {
   expect start.count(" none none ") == 4 and start.contains(" 20.00 none ")
   expect editor.press(set_band(1, :step, each("0", "0.02", "0.20", "5")))
     .contains("Type 0.05 or 0.10, or leave it empty.")
-  expect editor.press("\x1b.1\r").contains("1 1.00 50.00 0.50 0% none 0.10 0.20")
-  expect editor.press("\x7f\r").contains("1 1.00 50.00 0.50 0% none none 0.20")
+  expect editor.press("{escape}.1\r").contains("1 1.00 50.00 0.50 0% none 0.10 0.20")
+  expect editor.press("{backspace}\r").contains("1 1.00 50.00 0.50 0% none none 0.20")
 }
 
 test "a folder that was saved after f, before there were Steps, opens with none" {
@@ -778,7 +753,7 @@ test "a Step is compared, kept by f, saved and put back by b" {
     "50.01 to 250.00: largest rise 0.09 at 50.50, from 0.51 to 0.60",
   )
 
-  _ = editor.press("fY\x7f\r")
+  _ = editor.press("fY{backspace}\r")
   expect save_or_print("fees", edit editor.state)
   editor = Editor()
   editor.expect_comparison([], "50.01 to 250.00: largest cut 0.09 at 50.50, from 0.60 to 0.51")
@@ -802,17 +777,12 @@ test "with Steps too, the largest rise and cut are found among a hundred million
   )
 }
 
-// The keys that leave a proposal in the table, with the cursor on band 4's Flat.
-fn propose() -> Text { "{set_band(4, :rate, "1.5%")}\x1b[D" }
-
-const paste_of_y = "\x1b[200~Y\x1b[201~"
-
 test "a word that's typed in a cell doesn't replace the tariff in force" {
   var editor = editor_after_f()
-  _ = editor.press(propose())
-  asking = editor.press(each("free\r", "flat\r", "fifty\r", "fix\r", "f{paste_of_y}"))
+  _ = editor.press("{raise_rate}{left}")
+  asking = editor.press(each("free\r", "flat\r", "fifty\r", "fix\r", "f{paste("Y")}"))
   expect asking.contains("(+16,000.00 from") and asking.contains("Replace the tariff in force")
-  screen = editor.press("\x1b")
+  screen = editor.press(escape)
   expect screen.contains("(+16,000.00 from") and not screen.contains("Replace")
   expect editor.state.app.review.bands.size == 5 and Fs.files.is_empty()
   expect editor.press("fY").contains("(0.00 from")
@@ -821,8 +791,8 @@ test "a word that's typed in a cell doesn't replace the tariff in force" {
 
 test "b and then q doesn't lose a proposal" {
   run_as_written()
-  Stdin.after(1s, "f{propose()}bq")
-  Stdin.after(2s, "\x03")
+  Stdin.after(1s, "f{raise_rate}bq")
+  Stdin.after(2s, ctrl_c)
   expect main() == 130 and Stdout.out.contains("Go back to the tariff in force?")
   var editor = Editor()
   expect editor.press("").contains("4 500.01 1,000.00 1.00 1.5% ")
@@ -885,7 +855,7 @@ test "a copy takes the next number, however the run ends, and leaves the other f
   io.save("fees/unsaved-2.json", "an earlier copy")
   theirs = "{io.read_text("fees/table.json")} "
   Stdin.after(2s, set_band(1, :flat, "7"))
-  if each(true, false) { Stdin.after(3s, each("q", "\x03")) } else { Signals.after(3s, :term) }
+  if each(true, false) { Stdin.after(3s, each("q", ctrl_c)) } else { Signals.after(3s, :term) }
 
   code = main_beside(() => {
     _ = tasks.sleep(1s)
@@ -932,14 +902,14 @@ fn disturb_files(happenings: [Happening]) -> (Bool, Map<Text, List<u8>>) {
 
 test "whatever happens to its file and however the run ends, an edited table is in the folder" (
   happenings: [Happening; 6],
-  end: RunEnd,
+  run_end: RunEnd,
 ) {
   run_as_written()
   TableFile.new().save("fees", model.awkward_table())
   var flats: List<money.Cedis> = [0.01]
   for at, happening in happenings {
     if happening is :edit_flat {
-      Stdin.after(1s * (at + 1), "\x1b[C\x1b[C{at + 1}\r\x1b[D\x1b[D")
+      Stdin.after(1s * (at + 1), set_band(1, :flat, "{at + 1}"))
       flats.push(money.Cedis(at + 1))
     } else if happening is :undo {
       Stdin.after(1s * (at + 1), "u")
@@ -947,9 +917,9 @@ test "whatever happens to its file and however the run ends, an edited table is 
     }
   }
 
-  match end {
+  match run_end {
     :quit => Stdin.after(8s, "q")
-    :ctrl_c => Stdin.after(8s, "\x03")
+    :ctrl_c => Stdin.after(8s, ctrl_c)
     :end_of_input => {
       Stdin.after(8s, "z")
       Stdin.stays_open = false
@@ -999,7 +969,7 @@ test "a sample that can't be saved is printed, but isn't copied unless it's edit
 
 test "if a saved Y is undone and that can't be saved, the real tariff is in the copy" {
   var editor = editor_after_f()
-  _ = editor.press(propose())
+  _ = editor.press(raise_rate)
   _ = editor.wait()
   editor = Editor()
   opened = editor.state.opened

@@ -1,16 +1,13 @@
 // A Session runs the view with no terminal.
 import random
 import ./band { Band }
+import ./keyboard {
+  back_tab, backspace, ctrl_h, down, end, escape, left, paste, raise_rate, right, up,
+}
 import ./model
 import ./money { Cedis }
 import ./pricing { Limits, Pricing, Typical, sample }
 import ./reader { blanks, pesewas, squeezed }
-
-const up = "\x1b[A"
-const down = "\x1b[B"
-const right = "\x1b[C"
-const left = "\x1b[D"
-const back_tab = "\x1b[Z"
 
 fn render(edit session: ui.Session, edit app: App) -> tui.Frame {
   session.render((edit provider) => with ui.View = edit provider { show(edit app) })
@@ -93,18 +90,18 @@ test "a gap is reported, and its payments are left out of the revenue" {
 }
 
 test "Enter edits what's there, and Backspace starts from nothing" {
-  expect cursor_after("\t{right}\r\x7f1\r") == "40,001"
-  expect cursor_after("{down.repeat(4)}{right.repeat(4)}\x7f\r") == "none"
+  expect cursor_after("\t{right}\r{backspace}1\r") == "40,001"
+  expect cursor_after("{down.repeat(4)}{right.repeat(4)}{backspace}\r") == "none"
 }
 
 test "Ctrl-H erases a digit, and starts from nothing" {
-  screen = screen_of(sample(), "{right}{right}5\x086\r")
+  screen = screen_of(sample(), "{right}{right}5{ctrl_h}6\r")
   expect has_row(screen, "1 1.00 50.00 6.00") and screen.contains("Net GHS 287,750.00")
-  expect cursor_after("{down.repeat(4)}{right.repeat(4)}\x08\r") == "none"
+  expect cursor_after("{down.repeat(4)}{right.repeat(4)}{ctrl_h}\r") == "none"
 }
 
 test "a value can be pasted into a cell that's being edited" {
-  expect cursor_after("\t{right}\x7f\x1b[200~ 1,250\n\x1b[201~\r") == "1,250"
+  expect cursor_after("\t{right}{backspace}{paste(" 1,250\n")}\r") == "1,250"
 }
 
 test "a value that starts with a comma or a minus is refused" {
@@ -114,7 +111,7 @@ test "a value that starts with a comma or a minus is refused" {
 }
 
 test "a paste starts a new value" {
-  expect cursor_after("{right}{right}\x1b[200~3.25\x1b[201~\r") == "3.25"
+  expect cursor_after("{right}{right}{paste("3.25")}\r") == "3.25"
 }
 
 test "a spreadsheet's number can be typed or pasted" {
@@ -128,7 +125,7 @@ test "a spreadsheet's number can be typed or pasted" {
     (right.repeat(5), "5.00E-02", "0.05"),
     ("\t{right}", "4.5E+04", "45,000"),
   )
-  keys = "{moves}{each(Text(number), "\x1b[200~{number}\x1b[201~")}\r"
+  keys = "{moves}{each(Text(number), paste(number))}\r"
   expect cursor_after(keys) == shown and not screen_of(sample(), keys).contains("Type ")
 }
 
@@ -142,23 +139,23 @@ test "a value has the same effect with or without Backspace first" (choices: [u8
   symbols = "015.,-+−–'(=/%₵".char_list()
   var typed = ""
   for choice in choices { typed.push_char(symbols[choice % symbols.size]) }
-  keys = each("{typed}5\r", "\x1b[200~{typed}\x1b[201~5\r")
+  keys = each("{typed}5\r", "{paste(typed)}5\r")
   expect screen_of(model.awkward_table(), "{right}{right}{keys}")
-    == screen_of(model.awkward_table(), "{right}{right}\x7f{keys}")
+    == screen_of(model.awkward_table(), "{right}{right}{backspace}{keys}")
 }
 
 test "a stray letter or space starts no value, and nor does a paste into the list of splits" {
-  expect screen_of(sample(), each("z", " ", "s\x1b[200~5\x1b[201~s")) == screen_of(sample(), "")
+  expect screen_of(sample(), each("z", " ", "s{paste("5")}s")) == screen_of(sample(), "")
 }
 
 test "Esc drops what was typed" {
-  expect screen_of(sample(), "25\x1b") == screen_of(sample(), "")
+  expect screen_of(sample(), "25{escape}") == screen_of(sample(), "")
 }
 
 test "a value that's refused stays to be corrected" {
   screen = screen_of(sample(), "2q{down}")
   expect screen.contains("Band 1, From: 2q_") and screen.contains("Type cedis from 0")
-  expect cursor_after("2q{down}\x7f\r") == "2.00"
+  expect cursor_after("2q{down}{backspace}\r") == "2.00"
 }
 
 test "moving away accepts what was typed" {
@@ -216,8 +213,8 @@ test "whatever is typed, the findings are of the table shown, and undo leads bac
     "0\r",
     "7\r",
     "60\r",
-    "\x7f\r",
-    "\x1b",
+    "{backspace}\r",
+    escape,
   ]
   var start = sample(), session = ui.Session.new((80, 24), theme)
   start.limits.check_up_to = 120
@@ -232,12 +229,10 @@ test "whatever is typed, the findings are of the table shown, and undo leads bac
   expect app.review.pricing == start
 }
 
-const pasted_y = "\x1b[200~Y\x1b[201~"
-
 // Draws any letter or symbol, or more often one of the usual keys.
 fn draw_key(edit rng: random.Rng) -> Text {
   if rng.chance(0.3) { return "{Char(u8(rng.between(32, 126)))}" }
-  usual: List<Text> = ["f", "b", "Y", "1", "\x1b", "\r", "\t", "\x7f", down, right, pasted_y]
+  usual: List<Text> = ["f", "b", "Y", "1", escape, "\r", "\t", backspace, down, right, paste("Y")]
   usual[rng.below(usual.size)]
 }
 
@@ -264,7 +259,7 @@ test "wherever it's pressed, Ctrl-H does just what Backspace does" (seed: Int) {
   for _ in 0..60 {
     key = draw_key(edit rng)
     usual_session.send_keys(key, uses_alt: false)
-    other_session.send_keys(key.replace("\x7f", "\x08"), uses_alt: false)
+    other_session.send_keys(key.replace(backspace, ctrl_h), uses_alt: false)
     expect render(edit other_session, edit other).text()
       == render(edit usual_session, edit usual).text()
   }
@@ -277,9 +272,6 @@ test "with no tariff in force, b and c say so and do nothing" {
     .contains("There's no tariff in force. Press f to set one.")
   expect app.review.pricing == sample()
 }
-
-// The keys that set band 4's Rate to 1.5%, from the first cell.
-const raise_rate = "{down.repeat(3)}{right.repeat(3)}1.5\r"
 
 test "b puts back the bands and the permitted amounts, and nothing else, as one edit" {
   var app = App(sample())
@@ -332,10 +324,13 @@ test "a change to the payments, the check limit or the Easy saving brings no que
 
 test "until a question is answered, no other key or paste does anything" (seed: Int) {
   var rng = random.new(seed)
-  keys = List.filled_by(40, _ => draw_key(edit rng)).filter(key => key is not "Y" | "\x1b").join("")
+  keys = List
+    .filled_by(40, _ => draw_key(edit rng))
+    .filter(key => key is not "Y" | keyboard.escape)
+    .join("")
   (start, asking) = (model.awkward_table(), each("f", "b"))
   expect screen_of(start, "f{down}a{asking}{keys}") == screen_of(start, "f{down}a{asking}")
-  expect screen_of(start, "f{down}a{asking}{keys}\x1b2\r") == screen_of(start, "f{down}a2\r")
+  expect screen_of(start, "f{down}a{asking}{keys}{escape}2\r") == screen_of(start, "f{down}a2\r")
 }
 
 test "b leaves the cursor on a band, though there are fewer" {
@@ -344,9 +339,9 @@ test "b leaves the cursor on a band, though there are fewer" {
 
 test "a gap or an overlap refuses f, which names the lowest and keeps the tariff in force" {
   var app = App(sample())
-  (end, fault) =
+  (to, fault) =
     each(("399.99", "No band covers 400.00 to 500.00."), ("600", "2 bands cover 500.01 to 600.00."))
-  screen = type_into(edit app, "f{down}{down}{right}{end}{down}{down}9000\rf").text()
+  screen = type_into(edit app, "f{down}{down}{right}{to}{down}{down}9000\rf").text()
   expect screen.contains("The tariff in force wasn't set. {fault}")
   expect app.review.pricing.in_force?.bands == sample().bands
 }
@@ -354,20 +349,20 @@ test "a gap or an overlap refuses f, which names the lowest and keeps the tariff
 test "c opens the comparison, no key edits the table behind it, and Esc goes back to the same cell" {
   expect has_row(screen_of(sample(), "f{raise_rate}c"), "Net 67,750.00 83,750.00 +16,000.00")
   keys = "f{raise_rate}\t{down}"
-  expect screen_of(sample(), "{keys}c{down}\tuUbfadjs5\r\x1b[200~5\x1b[201~\x1b")
+  expect screen_of(sample(), "{keys}c{down}\tuUbfadjs5\r{paste("5")}{escape}")
     == screen_of(sample(), keys)
-  expect cursor_after("{keys}c{down}\x1b") == "55.00"
+  expect cursor_after("{keys}c{down}{escape}") == "55.00"
 }
 
 test "the comparison is of the table as it is each time that it's opened" {
-  expect screen_of(sample(), "f{raise_rate}c\x1bbYc").contains("No fee changes.")
-  expect screen_of(sample(), "f{raise_rate}bYc\x1buc").contains("largest rise 5.00")
+  expect screen_of(sample(), "f{raise_rate}c{escape}bYc").contains("No fee changes.")
+  expect screen_of(sample(), "f{raise_rate}bYc{escape}uc").contains("largest rise 5.00")
 }
 
 test "s lists the splits, and Esc goes back to the same cell" {
   expect has_row(screen_of(sample(), "s"), "501 6.01 500 + 1 3.01")
-  expect has_row(screen_of(sample(), "s\x1b[F"), "1,000 11.00 2×500 6.00 2×500 6.00")
-  expect cursor_after("\t{down}s{down}d5\x1b") == "55.00"
+  expect has_row(screen_of(sample(), "s{end}"), "1,000 11.00 2×500 6.00 2×500 6.00")
+  expect cursor_after("\t{down}s{down}d5{escape}") == "55.00"
 }
 
 test "the list of splits opens at the selected band's first" {
@@ -524,7 +519,7 @@ test "hundreds of unchecked bands leave room for the list of splits, and Tab rea
   screen = type_into(edit app, "s{down}").text()
   expect app.split_row == 1 and screen.contains("in bands 4, 5, 6,")
   expect has_row(screen, "6 2.90 6×1 2.84 3×2 2.60")
-  expect screen_of(pricing, "s\t\x1b[F").contains("597.")
+  expect screen_of(pricing, "s\t{end}").contains("597.")
 }
 
 test "the list of splits gives each way its own saving" {
@@ -758,17 +753,7 @@ test "a failed save is in sight on a crowded screen, however long its reason" {
 
   var app = App(model.with_in_force(crowded, model.awkward_table()))
   app.save_failure = "a/long/path/".repeat(each(1, 30, 340))
-  keys = each(
-    "",
-    "s",
-    "s\x1b[F",
-    "c",
-    "c\x1b[F",
-    "f",
-    "b",
-    "df",
-    "\x1b[200~{"9".repeat(3_000)}\x1b[201~\r",
-  )
+  keys = each("", "s", "s{end}", "c", "c{end}", "f", "b", "df", "{paste("9".repeat(3_000))}\r")
   screen = type_into(edit app, keys).text()
   expect screen.contains("Not saved:")
   expect app.question is none or screen.contains("Capital Y")
