@@ -349,6 +349,13 @@ pub fn wide_table(seed: Int) -> Pricing {
   Pricing { limits, bands, payments }
 }
 
+// A wide table with no gap, so that it can be a tariff in force.
+pub fn wide_tariff(seed: Int) -> Pricing {
+  var pricing = wide_table(seed)
+  pricing.limits.largest = pricing.bands.map(band => band.to).max() else panic("it has bands")
+  pricing
+}
+
 // The last band loses money and is easily avoided, and its cheapest split isn't its short one.
 pub fn awkward_table() -> Pricing {
   Pricing {
@@ -360,6 +367,17 @@ pub fn awkward_table() -> Pricing {
     ],
     payments: [Typical { amount: 2.1, count: 100 }],
   }
+}
+
+// The awkward table, and then hundreds of bands above the check's limit.
+pub fn crowded_table() -> Pricing {
+  var pricing = awkward_table()
+  pricing.limits.largest = 600
+  for cedis in 7..=600 {
+    pricing.bands.push(Band { from: Cedis(cedis) - 0.99, to: Cedis(cedis) })
+  }
+
+  pricing
 }
 
 // Nothing is wrong up to the check's limit, but 2,001 in two payments saves 20.00.

@@ -1,4 +1,3 @@
-// A Session runs the view with no terminal.
 import random
 import ./band { Band }
 import ./keyboard {
@@ -9,20 +8,23 @@ import ./money { Cedis }
 import ./pricing { Limits, Pricing, Typical, sample }
 import ./reader { blanks, pesewas, squeezed }
 
-fn render(edit session: ui.Session, edit app: App) -> tui.Frame {
-  session.render((edit provider) => with ui.View = edit provider { show(edit app) })
+// The view, with no terminal and no files.
+type Display { app: App, session: ui.Session }
+
+fn Display.new(take pricing: Pricing, size: (Int, Int) = (80, 24)) -> Display {
+  Display { app: App(pricing), session: ui.Session.new(size, theme) }
 }
 
 // Returns the screen after these keys are typed.
-fn type_into(edit app: App, keys: Str, rows: Size = 24) -> tui.Frame {
-  var session = ui.Session.new((80, rows), theme)
-  session.send_keys(keys, uses_alt: false)
-  render(edit session, edit app)
+fn Display.press(edit self, keys: Str) -> tui.Frame {
+  @session.send_keys(keys, uses_alt: false)
+  edit app = @app
+  @session.render((edit provider) => with ui.View = edit provider { show(edit app) })
 }
 
-fn screen_of(take pricing: Pricing, keys: Str) -> Text {
-  var app = App(pricing)
-  type_into(edit app, keys).text()
+fn screen_of(take pricing: Pricing, keys: Str, size: (Int, Int) = (80, 24)) -> Text {
+  var display = Display(pricing, size)
+  display.press(keys).text()
 }
 
 // Ignores how much space there is between the cells.
@@ -31,8 +33,8 @@ fn has_row(screen: Str, cells: Str) -> Bool {
 }
 
 fn cursor_after(keys: Str) -> Text {
-  var app = App(sample())
-  ui.highlighted_text(type_into(edit app, keys)).trim()
+  var display = Display(sample())
+  ui.highlighted_text(display.press(keys)).trim()
 }
 
 test "the screen shows revenue, the bands, the payments and the findings" {
@@ -216,17 +218,13 @@ test "whatever is typed, the findings are of the table shown, and undo leads bac
     "{backspace}\r",
     escape,
   ]
-  var start = sample(), session = ui.Session.new((80, 24), theme)
+  var start = sample()
   start.limits.check_up_to = 120
-  var app = App(start)
-  for choice in choices {
-    session.send_keys(keys[choice % keys.size])
-    _ = render(edit session, edit app)
-  }
-
-  expect findings.list(app.review) == findings.list(Review(app.review.pricing))
-  for _ in choices { app.undo() }
-  expect app.review.pricing == start
+  var display = Display(start)
+  for choice in choices { _ = display.press(keys[choice % keys.size]) }
+  expect findings.list(display.app.review) == findings.list(Review(display.app.review.pricing))
+  for _ in choices { display.app.undo() }
+  expect display.app.review.pricing == start
 }
 
 // Draws any letter or symbol, or more often one of the usual keys.
@@ -239,65 +237,59 @@ fn draw_key(edit rng: random.Rng) -> Text {
 test "only Y, undo and redo discard a tariff in force, and only they and edits a proposal" (
   seed: Int,
 ) {
-  var app = App(model.small_pair(seed).1), session = ui.Session.new((80, 24), theme)
-  var rng = random.new(seed)
+  var display = Display(model.small_pair(seed).1), rng = random.new(seed)
   for _ in 0..60 {
-    (key, before) = (draw_key(edit rng), app.review.pricing)
-    is_edit = key is "a" | "d" | "j" or app.draft is not none
-    session.send_keys(key, uses_alt: false)
-    _ = render(edit session, edit app)
+    (key, before) = (draw_key(edit rng), display.app.review.pricing)
+    is_edit = key is "a" | "d" | "j" or display.app.draft is not none
+    _ = display.press(key)
     if key is "Y" | "u" | "U" { continue }
-    expect app.review.pricing.in_force == before.in_force
-    expect is_edit or app.review.pricing == before
+    expect display.app.review.pricing.in_force == before.in_force
+    expect is_edit or display.app.review.pricing == before
   }
 }
 
 test "wherever it's pressed, Ctrl-H does just what Backspace does" (seed: Int) {
-  var rng = random.new(seed), usual = App(model.small_pair(seed).1), other = copy usual
-  var usual_session = ui.Session.new((80, 24), theme)
-  var other_session = ui.Session.new((80, 24), theme)
+  (_, proposal) = model.small_pair(seed)
+  var rng = random.new(seed), usual = Display(proposal), other = Display(proposal)
   for _ in 0..60 {
     key = draw_key(edit rng)
-    usual_session.send_keys(key, uses_alt: false)
-    other_session.send_keys(key.replace(backspace, ctrl_h), uses_alt: false)
-    expect render(edit other_session, edit other).text()
-      == render(edit usual_session, edit usual).text()
+    expect other.press(key.replace(backspace, ctrl_h)).text() == usual.press(key).text()
   }
 }
 
 test "with no tariff in force, b and c say so and do nothing" {
-  var app = App(sample())
-  expect type_into(edit app, each("b", "c", "fub", "fuc"))
+  var display = Display(sample())
+  expect display.press(each("b", "c", "fub", "fuc"))
     .text()
     .contains("There's no tariff in force. Press f to set one.")
-  expect app.review.pricing == sample()
+  expect display.app.review.pricing == sample()
 }
 
 test "b puts back the bands and the permitted amounts, and nothing else, as one edit" {
-  var app = App(sample())
+  var display = Display(sample())
   edits = "{raise_rate}\t{down.repeat(4)}{right}8000\r\t\t25{right}9000{right}900{right}4.01\r"
-  _ = type_into(edit app, "f{edits}")
-  edited = app.review.pricing
+  _ = display.press("f{edits}")
+  edited = display.app.review.pricing
   expect edited.limits
     == Limits { smallest: 25, largest: 9_000, check_up_to: 900, easy_saving: 4.01 }
   expect edited.bands[3].rate == 1.5 and edited.payments[4].count == 8_000
 
-  expect type_into(edit app, "bY").text().contains("The table is back to the tariff in force.")
+  expect display.press("bY").text().contains("The table is back to the tariff in force.")
   limits = Limits { ..edited.limits, smallest: 1, largest: 10_000 }
-  expect app.review.pricing == Pricing { ..edited, limits, bands: sample().bands }
-  _ = type_into(edit app, "u")
-  expect app.review.pricing == edited
+  expect display.app.review.pricing == Pricing { ..edited, limits, bands: sample().bands }
+  _ = display.press("u")
+  expect display.app.review.pricing == edited
 }
 
 test "with a tariff in force, the bracket is the change from it, on the current payments" {
-  var app = App(sample())
-  expect type_into(edit app, "f").text().contains("67,750.00 (0.00 from the tariff in force)")
-  _ = type_into(edit app, raise_rate)
-  var reopened = App(app.review.pricing)
-  screen = type_into(edit reopened, "").text()
+  var display = Display(sample())
+  expect display.press("f").text().contains("67,750.00 (0.00 from the tariff in force)")
+  _ = display.press(raise_rate)
+  var reopened = Display(display.app.review.pricing)
+  screen = reopened.press("").text()
   expect screen.contains("Net GHS 83,750.00 (+16,000.00 from the tariff in force)")
   expect screen.contains("Fees 150,250.00   Commissions 66,500.00")
-  expect type_into(edit reopened, "\t{down.repeat(4)}{right}8000\r")
+  expect reopened.press("\t{down.repeat(4)}{right}8000\r")
     .text()
     .contains("(+32,000.00 from the tariff in force)")
 }
@@ -338,12 +330,12 @@ test "b leaves the cursor on a band, though there are fewer" {
 }
 
 test "a gap or an overlap refuses f, which names the lowest and keeps the tariff in force" {
-  var app = App(sample())
+  var display = Display(sample())
   (to, fault) =
     each(("399.99", "No band covers 400.00 to 500.00."), ("600", "2 bands cover 500.01 to 600.00."))
-  screen = type_into(edit app, "f{down}{down}{right}{to}{down}{down}9000\rf").text()
+  screen = display.press("f{down}{down}{right}{to}{down}{down}9000\rf").text()
   expect screen.contains("The tariff in force wasn't set. {fault}")
-  expect app.review.pricing.in_force?.bands == sample().bands
+  expect display.app.review.pricing.in_force?.bands == sample().bands
 }
 
 test "c opens the comparison, no key edits the table behind it, and Esc goes back to the same cell" {
@@ -368,9 +360,9 @@ test "s lists the splits, and Esc goes back to the same cell" {
 test "the list of splits opens at the selected band's first" {
   var pricing = model.awkward_table()
   (pricing.bands[1].to, pricing.bands[2].from) = (2.99, 3)
-  var app = App(pricing)
-  _ = type_into(edit app, "{down}{down}s")
-  expect app.split_row is some(row) and app.review.splits[row].cedis == 3
+  var display = Display(pricing)
+  _ = display.press("{down}{down}s")
+  expect display.app.split_row is some(row) and display.app.review.splits[row].cedis == 3
 }
 
 test "the list of splits may be empty" {
@@ -378,12 +370,11 @@ test "the list of splits may be empty" {
 }
 
 test "a long table scrolls on a small screen, and fits on a tall one" {
-  var app = App(sample()), session = ui.Session.new((80, 24), theme)
-  session.send_keys("{down.repeat(4)}{"a".repeat(10)}")
-  screen = render(edit session, edit app).text()
+  var display = Display(sample())
+  screen = display.press("{down.repeat(4)}{"a".repeat(10)}").text()
   expect has_row(screen, "15 9,991.01 10,000.00") and not has_row(screen, "1 1.00 50.00")
-  session.resize((80, 40))
-  expect has_row(render(edit session, edit app).text(), "1 1.00 50.00")
+  display.session.resize((80, 40))
+  expect has_row(display.press("").text(), "1 1.00 50.00")
 }
 
 const wide_limits = Limits { ..sample().limits, largest: 1_000_000 }
@@ -426,7 +417,7 @@ test "at 80 columns, each band of a wide table shows its flags and its Net" {
 
 test "at 80 columns, the largest values leave room for the cursor's, the flags and the Net" {
   most: money.Amount = 1_000_000
-  var app = App(Pricing {
+  var display = Display(Pricing {
     limits: wide_limits,
     bands: [
       Band {
@@ -442,7 +433,7 @@ test "at 80 columns, the largest values leave room for the cursor's, the flags a
     payments: [Typical { amount: 100, count: 1_000_000_000 }],
   })
 
-  frame = type_into(edit app, right.repeat(7))
+  frame = display.press(right.repeat(7))
   expect ui.highlighted_text(frame).trim() == "99.99%"
   expect has_row(frame.text(), "99.99% loss -99,990,000,000.00")
 }
@@ -502,24 +493,17 @@ test "the flags and the bands that are named follow the check's limit" {
   expect squeezed(screen_of(sample(), "{lowered}s")).contains(sentence)
 
   // These findings take one row more than 24 leave them.
-  var app = App(sample())
-  restored = type_into(edit app, "{lowered}2000\r", rows: 25).text()
+  restored = screen_of(sample(), "{lowered}2000\r", size: (80, 25))
   expect flags_on(restored) == ["", "loss", "", "easy", "unchecked"]
   expect findings_on(restored).ends_with("Larger amounts aren't checked, in band 5.")
 }
 
 test "hundreds of unchecked bands leave room for the list of splits, and Tab reaches them all" {
-  var pricing = model.awkward_table()
-  pricing.limits.largest = 600
-  for cedis in 7..=600 {
-    pricing.bands.push(Band { from: Cedis(cedis) - 0.99, to: Cedis(cedis) })
-  }
-
-  var app = App(pricing)
-  screen = type_into(edit app, "s{down}").text()
-  expect app.split_row == 1 and screen.contains("in bands 4, 5, 6,")
+  var display = Display(model.crowded_table())
+  screen = display.press("s{down}").text()
+  expect display.app.split_row == 1 and screen.contains("in bands 4, 5, 6,")
   expect has_row(screen, "6 2.90 6×1 2.84 3×2 2.60")
-  expect screen_of(pricing, "s\t{end}").contains("597.")
+  expect screen_of(model.crowded_table(), "s\t{end}").contains("597.")
 }
 
 test "the list of splits gives each way its own saving" {
@@ -527,10 +511,8 @@ test "the list of splits gives each way its own saving" {
 }
 
 // The lines of a screen that's large enough for nothing to wrap or scroll.
-fn large_screen(edit app: App, keys: Str) -> List<Text> {
-  var session = ui.Session.new((180, 50), theme)
-  session.send_keys(keys, uses_alt: false)
-  render(edit session, edit app).text().lines().map(line => Text(line))
+fn large_screen(pricing: Pricing, keys: Str) -> List<Text> {
+  screen_of(pricing, keys, size: (180, 50)).lines().map(line => Text(line))
 }
 
 fn expect_band_row(pricing: Pricing, row: Size, line: Str) {
@@ -568,8 +550,9 @@ fn expect_payment_row(pricing: Pricing, row: Size, line: Str) {
 }
 
 test "each row on the screen has the model's figures and flags" (seed: Int) {
-  var app = App(model.small_table(seed))
-  (lines, pricing) = (large_screen(edit app, ""), app.review.pricing)
+  drawn = model.small_table(seed)
+  (lines, review) = (large_screen(drawn, ""), App(drawn).review)
+  pricing = review.pricing
   bands = lines.find_where(line => line.contains("Flags")) else panic("the bands have headings")
   payments = lines.find_where(line => line.contains("Count")) else panic("so do the payments")
   for row in 0..pricing.bands.size { expect_band_row(pricing, row, lines[bands + 1 + row]) }
@@ -578,13 +561,13 @@ test "each row on the screen has the model's figures and flags" (seed: Int) {
   }
 
   // findings.tests checks these words against the model.
-  found = findings.list(app.review)
+  found = findings.list(review)
   expect lines[payments - 1].contains("Findings: {found.size} ")
   for at, finding in found {
     expect lines[payments + at].contains("{finding.kind.title}: {finding.text}")
   }
 
-  expect lines[payments + found.size].contains(findings.scope(app.review))
+  expect lines[payments + found.size].contains(findings.scope(review))
 }
 
 // Most bands that the small tables leave unchecked have another flag, which would hide a mistake.
@@ -597,12 +580,9 @@ test "each row has the model's flags where there's little to be found" (
   pricing.limits.check_up_to = limit % 12 + 1
   for edit band in pricing.bands { band = Band { from: band.from, to: band.to, flat: 1 } }
   pricing.bands[0].to += Cedis.units(slip)
-  var app = App(pricing)
-  lines = large_screen(edit app, "")
+  (lines, in_order) = (large_screen(pricing, ""), App(pricing).review.pricing)
   bands = lines.find_where(line => line.contains("Flags")) else panic("the bands have headings")
-  for row in 0..pricing.bands.size {
-    expect_band_row(app.review.pricing, row, lines[bands + 1 + row])
-  }
+  for row in 0..pricing.bands.size { expect_band_row(in_order, row, lines[bands + 1 + row]) }
 }
 
 type Columns = Int where 80 <= it <= 130
@@ -612,13 +592,15 @@ test "at any width, the selected band shows its flags, its Net and the cursor's 
   columns: Columns,
   choice: u8,
 ) {
-  var app = App(model.wide_table(seed)), session = ui.Session.new((columns, 24), theme)
-  selected = choice % app.review.bands.size
-  session.send_keys(down.repeat(selected))
-  _ = render(edit session, edit app)
+  var display = Display(model.wide_table(seed), size: (columns, 24))
+  selected = choice % display.app.review.bands.size
+  var frame = display.press(down.repeat(selected))
 
   // The tests above check these cells against the model.
-  rows = List.filled_by(app.review.bands.size, row => band_row(app, row, none).map(run => run.text))
+  rows = List.filled_by(
+    display.app.review.bands.size,
+    row => band_row(display.app, row, none).map(run => run.text),
+  )
   (cells, titles) =
     (rows[selected], "# From To Flat Rate Cap Step Agent Agent_% Flags Net".words().list())
   widths =
@@ -627,21 +609,19 @@ test "at any width, the selected band shows its flags, its Net and the cursor's 
   // Each column has a space or the scroll bar after it, and the border takes two.
   fits = widths.sum() + 11 + 2 <= columns
   for field in 1..=8 {
-    frame = render(edit session, edit app)
     expect ui.highlighted_text(frame).trim() == cells[field]
     lines = frame.text().replace("┃", " ").lines().map(line => squeezed(line))
     line = lines.first_where(line => line.starts_with("{selected + 1} ")) else ""
     expect line.ends_with(" {squeezed("{cells[9]} {cells[10]}")}") and not line.contains("…")
     expect (line == squeezed(cells.join(" "))) == fits
     expect frame.text().contains("for more columns") == not fits
-    session.send_keys(right)
+    frame = display.press(right)
   }
 }
 
 test "the revenue on the screen is the sum of the bands', and says what it leaves out" (seed: Int) {
   pricing = model.small_table(seed)
-  var app = App(pricing)
-  lines = large_screen(edit app, "").map(line => squeezed(line))
+  lines = large_screen(pricing, "").map(line => squeezed(line))
   some([net, fees, commissions]) =
     blanks(lines[0], "Net GHS _ Fees _ Commissions _") else panic("can't read {lines[0]}")
   expect pesewas(fees) == pricing.bands.sum(band => model.takings(pricing, band).0)
@@ -656,8 +636,7 @@ test "the revenue on the screen is the sum of the bands', and says what it leave
 
 test "each split on the screen adds up and saves what it says, and none is missing" (seed: Int) {
   pricing = model.small_table(seed)
-  var app = App(pricing)
-  (rows, savings) = (large_screen(edit app, "s").split_off(3), model.savings(pricing))
+  (rows, savings) = (large_screen(pricing, "s").split_off(3), model.savings(pricing))
   expect squeezed(rows[savings.size]).is_empty()
   for at, saving in savings {
     cells = squeezed(rows[at]).replace(" + ", "+").words().map(cell => cell.replace("+", " + "))
@@ -674,8 +653,7 @@ test "each split on the screen adds up and saves what it says, and none is missi
 
 test "the bracket is the model's Net less that of the tariff in force" (seed: Int) {
   (kept, proposal) = model.small_pair(seed)
-  var app = App(proposal)
-  line = squeezed(large_screen(edit app, "")[0])
+  line = squeezed(large_screen(proposal, "")[0])
   some([net, change]) =
     blanks(line, "Net GHS _ (_ from the tariff in force)") else panic("can't read {line}")
   expect pesewas(net) == model.net(proposal)
@@ -686,27 +664,24 @@ test "at 80 by 24, the bracket and all of the comparison can be read, with figur
   seed: Int,
   other_seed: Int,
 ) {
-  var kept = model.wide_table(seed)
-  kept.limits.largest = kept.bands.map(band => band.to).max() else panic("it has bands")
-  var app = App(model.with_in_force(model.wide_table(other_seed), kept))
-  var session = ui.Session.new((80, 24), theme), screens = List<Text>()
-  total = app.review.revenue
-  change = total.net() - (app.review.revenue_in_force else panic("there's one")).net()
-  expect squeezed(render(edit session, edit app).text()).starts_with(
+  var display = Display(model.with_in_force(model.wide_table(other_seed), model.wide_tariff(seed)))
+  total = display.app.review.revenue
+  change = total.net() - (display.app.review.revenue_in_force else panic("there's one")).net()
+  expect squeezed(display.press("").text()).starts_with(
     "Net GHS {show_total(total.net())} ({show_change(change)} from the tariff in force) "
       + "Fees {show_total(total.fees)} Commissions {show_total(total.commissions)} "
   )
 
-  session.send_keys("c")
+  var screens = List<Text>()
   loop {
-    screen = squeezed(render(edit session, edit app).text().replace("┃", " "))
+    keys: Text = if screens.is_empty() { "c" } else { down.repeat(10) }
+    screen = squeezed(display.press(keys).text().replace("┃", " "))
     if screens.last() == screen { break }
     screens.push(screen)
-    session.send_keys(down.repeat(10))
   }
 
   // changes.tests checks these lines against the model.
-  for line in app.comparison else panic("it's open") {
+  for line in display.app.comparison else panic("it's open") {
     expect screens.any(screen => screen.contains(squeezed(line)))
   }
 }
@@ -719,42 +694,30 @@ test "whatever is pressed, a failed save is in sight, at 80 by 24 or more" (
   rows: Rows,
 ) {
   set_time_limit(120s)
-  var kept = model.wide_table(seed), rng = random.new(seed)
-  kept.limits.largest = kept.bands.map(band => band.to).max() else panic("it has bands")
-  var app = App(
-    model.with_in_force(
-      Pricing { ..kept, limits: Limits { ..kept.limits, smallest: kept.limits.largest } },
-      kept,
-    )
-  )
-  var session = ui.Session.new(each((80, 24), (columns, rows)), theme)
-  app.save_failure = "the disk is full"
+  kept = model.wide_tariff(seed)
+  proposal = Pricing { ..kept, limits: Limits { ..kept.limits, smallest: kept.limits.largest } }
+  var display = Display(model.with_in_force(proposal, kept), size: each((80, 24), (columns, rows)))
+  var rng = random.new(seed)
+  display.app.save_failure = "the disk is full"
+  _ = display.press("")
   for _ in 0..60 {
-    _ = render(edit session, edit app)
-
     // These come from the view itself, so they lead to any screen that's added later.
-    listened_for = session.active_events()
+    listened_for = display.session.active_events()
     if rng.chance(0.5) {
-      session.send_event(listened_for[rng.below(listened_for.size)])
+      display.session.send_event(listened_for[rng.below(listened_for.size)])
     } else {
-      session.send_keys(draw_key(edit rng), uses_alt: false)
+      display.session.send_keys(draw_key(edit rng), uses_alt: false)
     }
 
-    expect render(edit session, edit app).text().contains("Not saved: the disk is full")
+    expect display.press("").text().contains("Not saved: the disk is full")
   }
 }
 
 test "a failed save is in sight on a crowded screen, however long its reason" {
-  var crowded = model.awkward_table()
-  crowded.limits.largest = 600
-  for cedis in 7..=600 {
-    crowded.bands.push(Band { from: Cedis(cedis) - 0.99, to: Cedis(cedis) })
-  }
-
-  var app = App(model.with_in_force(crowded, model.awkward_table()))
-  app.save_failure = "a/long/path/".repeat(each(1, 30, 340))
+  var display = Display(model.with_in_force(model.crowded_table(), model.awkward_table()))
+  display.app.save_failure = "a/long/path/".repeat(each(1, 30, 340))
   keys = each("", "s", "s{end}", "c", "c{end}", "f", "b", "df", "{paste("9".repeat(3_000))}\r")
-  screen = type_into(edit app, keys).text()
+  screen = display.press(keys).text()
   expect screen.contains("Not saved:")
-  expect app.question is none or screen.contains("Capital Y")
+  expect display.app.question is none or screen.contains("Capital Y")
 }
