@@ -26,8 +26,69 @@ with Env = FakeEnv { vars: Map(), arguments: ["fees"] },
   Stdout, Console = FakeStdout.new(),
   Terminal = FakeTerminal.new()
 
+// An editor with no terminal, so that a test can have several. Its clock moves only in `wait`.
+pub type Editor { state: State, session: ui.Session }
+
+pub fn Editor.new() -> Editor {
+  var editor = Editor { state: open("fees"), session: ui.Session.new((80, 24), view.theme) }
+  _ = editor.press("")
+  editor
+}
+
+// Returns the screen after these keys, with one space between words.
+pub fn Editor.press(edit self, keys: Str) -> Text {
+  @session.send_keys(keys, uses_alt: false)
+  edit state = @state
+  frame = @session.render((edit provider) => with ui.View = edit provider {
+    view.show(edit state.app)
+    handle_files("fees", edit state)
+  })
+
+  reader.squeezed(frame.text())
+}
+
+// Returns the screen once there's been time to save.
+pub fn Editor.wait(edit self) -> Text {
+  @session.advance(save_interval)
+  @press("")
+}
+
+// The table that's being edited.
+pub fn Editor.pricing(self) -> Pricing { @state.app.review.pricing }
+
+// Does what main does as it ends. Returns false if the table couldn't be saved.
+pub fn Editor.close(edit self) -> Bool { save_or_print("fees", edit @state) }
+
+pub fn editor_after_f() -> Editor {
+  run_as_written()
+  var editor = Editor()
+  _ = editor.press("f")
+  editor
+}
+
+// The comparison has each of the `figures`, and just these ranges, on the screen and in the export.
+pub fn Editor.expect_comparison(edit self, figures: [Str], ranges: Str) {
+  screen = @press("c")
+  expect @press("x").contains("Exported fees/changes.txt")
+  _ = @press(escape)
+  for shown in [screen.replace("┃ ", ""), reader.squeezed(io.read_text("fees/changes.txt"))] {
+    for figure in figures { expect shown.contains(" {figure} ") }
+    expect shown.contains("Ranges that change {ranges} Net assumes")
+  }
+}
+
+// Runs the editor while `meanwhile` does something to its files, and returns the exit code.
+pub fn main_beside<E>(meanwhile: concurrent fn() fails E) -> u8 {
+  tasks.all(() => main(), () => meanwhile()).0
+}
+
 // Returns where the first band starts in the saved table.
-fn saved_start() -> money.Cedis? { (try TableFile.new().load("fees")).bands[0].from }
+pub fn saved_start() -> money.Cedis? { (try TableFile.new().load("fees")).bands[0].from }
+
+// This is enough for an open editor to count the file as someone else's.
+pub fn add_space_to_table() {
+  io.save("fees/table.json", "{io.read_text("fees/table.json")} ")
+}
 
 test "q quits, and the terminal is put back" {
   // If the q were lost, the program would rightly keep running.
@@ -146,11 +207,6 @@ test "an export that fails says so" {
   expect main() == 0 and Stdout.out.contains("Can't export") and not Stdout.out.contains("Exported")
 }
 
-// Runs the editor while `meanwhile` does something to its files, and returns the exit code.
-fn main_beside<E>(meanwhile: concurrent fn() fails E) -> u8 {
-  tasks.all(() => main(), () => meanwhile()).0
-}
-
 test "Ctrl-C while typing drops that value, and saves the ones before it" {
   run_as_written()
   Stdin.after(1s, "2\r3{ctrl_c}")
@@ -186,15 +242,15 @@ test "a failed save is tried again without a key being pressed" {
 test "an undo is saved, at whichever step the save before it failed" {
   run_as_written()
   TableFile.new().save("fees", pricing.sample())
-  var state = open("fees")
-  state.app.delete_band()
+  var editor = Editor()
+  _ = editor.press("d")
   step = each(0..12)
   Fs.failing_changes = [step]
-  state.save("fees")
-  if step == 0 { expect state.app.save_failure is not none }
+  screen = editor.wait()
+  if step == 0 { expect screen.contains("Not saved") }
   Fs.failing_changes = []
-  state.app.undo()
-  expect save_or_print("fees", edit state) and saved_start() == 1
+  _ = editor.press("u")
+  expect editor.close() and saved_start() == 1
 }
 
 test "if someone else changes the file, theirs is kept, and mine is printed but not exported" {
@@ -212,33 +268,6 @@ test "if someone else changes the file, theirs is kept, and mine is printed but 
   expect not io.exists("fees/tariff.txt")
 }
 
-// An editor with no terminal, so that a test can have several. Its clock moves only in `wait`.
-type Editor { state: State, session: ui.Session }
-
-fn Editor.new() -> Editor {
-  var editor = Editor { state: open("fees"), session: ui.Session.new((80, 24), view.theme) }
-  _ = editor.press("")
-  editor
-}
-
-// Returns the screen after these keys, with one space between words.
-fn Editor.press(edit self, keys: Str) -> Text {
-  @session.send_keys(keys, uses_alt: false)
-  edit state = @state
-  frame = @session.render((edit provider) => with ui.View = edit provider {
-    view.show(edit state.app)
-    handle_files("fees", edit state)
-  })
-
-  reader.squeezed(frame.text())
-}
-
-// Returns the screen once there's been time to save.
-fn Editor.wait(edit self) -> Text {
-  @session.advance(save_interval)
-  @press("")
-}
-
 const stale = "Not exported: something else has changed table.json. Quit and open it again."
 
 const raise_fee = set_band(2, :flat, "0.75")
@@ -247,7 +276,7 @@ const raise_fee = set_band(2, :flat, "0.75")
 fn colleague_raises_fee() -> Map<Text, List<u8>> {
   var colleague = Editor()
   _ = colleague.press("{raise_fee}tr")
-  expect save_or_print("fees", edit colleague.state)
+  expect colleague.close()
   expect io.read_text("fees/tariff.txt").contains("0.75 + 1% of the amount")
   Fs.files
 }
@@ -364,7 +393,7 @@ test "a colleague's tariff in force stops each export, and that's the reason tho
   _ = mine.wait()
   var colleague = Editor()
   _ = colleague.press("fx")
-  expect save_or_print("fees", edit colleague.state)
+  expect colleague.close()
   theirs = Fs.files
   expect mine.press(each("x", "t", "r", "fcx")).contains(stale)
   expect theirs.has("fees/changes.txt") and Fs.files == theirs
@@ -374,7 +403,7 @@ test "the other two exports are the same with a tariff in force as without" {
   run_as_written()
   var editor = Editor()
   _ = editor.press("f{raise_fee}tr")
-  plain = Pricing { ..editor.state.app.review.pricing, in_force: none }
+  plain = Pricing { ..editor.pricing(), in_force: none }
   expect io.read_text("fees/tariff.txt") == tariff.text(plain)
   expect io.read_text("fees/review.txt") == findings.report(Review(plain))
 }
@@ -408,11 +437,11 @@ fn Editor.expect_export(edit self, export: Export, seen: List<u8>?) {
     expect screen.contains("Not exported: table.json can't be read") and Fs.files == before
   } else if on_disk is not none and on_disk != seen {
     expect screen.contains(stale) and Fs.files == before
-  } else if export is :changes and @state.app.review.pricing.in_force is none {
+  } else if export is :changes and @pricing().in_force is none {
     // An editor that opens after the table is removed starts from the sample.
     expect screen.contains("There's no tariff in force.") and Fs.files == before
   } else {
-    review = @state.app.review
+    review = Review(@pricing())
     text = match export {
       :tariff => tariff.text(review.pricing)
       :review => findings.report(review)
@@ -530,24 +559,6 @@ test "keys do the same whether they arrive together or one by one" (choices: [u8
   expect table_after(keys, 0s) == table_after(keys, 1s)
 }
 
-// The comparison has each of the `figures`, and just these ranges, on the screen and in the export.
-fn Editor.expect_comparison(edit self, figures: [Str], ranges: Str) {
-  screen = @press("c")
-  expect @press("x").contains("Exported fees/changes.txt")
-  _ = @press(escape)
-  for shown in [screen.replace("┃ ", ""), reader.squeezed(io.read_text("fees/changes.txt"))] {
-    for figure in figures { expect shown.contains(" {figure} ") }
-    expect shown.contains("Ranges that change {ranges} Net assumes")
-  }
-}
-
-fn editor_after_f() -> Editor {
-  run_as_written()
-  var editor = Editor()
-  _ = editor.press("f")
-  editor
-}
-
 test "just after f, both sides are the same, and so they are after u and U" {
   var editor = editor_after_f()
   _ = editor.press(each("", "uU"))
@@ -565,7 +576,7 @@ test "just after f, both sides are the same, and so they are after u and U" {
 test "a higher rate's gain is all at risk, and is still shown after reopening" {
   var editor = editor_after_f()
   _ = editor.press(raise_rate)
-  expect save_or_print("fees", edit editor.state)
+  expect editor.close()
   editor = Editor()
   expect editor.press("").contains("(+16,000.00 from the tariff in force)")
   rise = "500.01 to 1,000.00: largest rise 5.00 at 998.34, from 10.98 to 15.98"
@@ -690,7 +701,7 @@ test "a folder that was saved after f, before there were Steps, opens with none"
   var editor = Editor()
   expect editor.press("").contains("1 1.00 99.00 0.00 1% 0.53 none 0.00")
   editor.expect_comparison([], "No fee changes.")
-  expect json.encode(editor.state.app.review.pricing) == older
+  expect json.encode(editor.pricing()) == older
 }
 
 test "a folder with a Step of 0.03, in the table or in force, is refused and left alone" {
@@ -705,7 +716,7 @@ test "a folder with a Step of 0.03, in the table or in force, is refused and lef
 }
 
 fn Editor.fees_on(self, amounts: [money.Amount]) -> Text {
-  shown = @state.app.review.pricing
+  shown = @pricing()
   amounts.map(amount => money.show(shown.fee(amount) else panic("it has a fee"))).join(" ")
 }
 
@@ -754,7 +765,7 @@ test "a Step is compared, kept by f, saved and put back by b" {
   )
 
   _ = editor.press("fY{backspace}\r")
-  expect save_or_print("fees", edit editor.state)
+  expect editor.close()
   editor = Editor()
   editor.expect_comparison([], "50.01 to 250.00: largest cut 0.09 at 50.50, from 0.60 to 0.51")
   expect editor.press("bY").contains("2 50.01 250.00 0.00 1% none 0.10")
@@ -784,7 +795,7 @@ test "a word that's typed in a cell doesn't replace the tariff in force" {
   expect asking.contains("(+16,000.00 from") and asking.contains("Replace the tariff in force")
   screen = editor.press(escape)
   expect screen.contains("(+16,000.00 from") and not screen.contains("Replace")
-  expect editor.state.app.review.bands.size == 5 and Fs.files.is_empty()
+  expect editor.pricing().bands.size == 5 and Fs.files.is_empty()
   expect editor.press("fY").contains("(0.00 from")
   expect editor.press("u").contains("(+16,000.00 from")
 }
@@ -843,10 +854,6 @@ test "closing the terminal keeps a table that can't be saved, and the copy opens
   restored = editor.press("")
   expect restored.contains("Net GHS 327,750.00 (+260,000.00 from the tariff in force)")
   expect restored.contains("1 1.00 50.00 7.00 ") and not restored.contains("unsaved")
-}
-
-fn add_space_to_table() {
-  io.save("fees/table.json", "{io.read_text("fees/table.json")} ")
 }
 
 test "a copy takes the next number, however the run ends, and leaves the other files alone" {
@@ -972,12 +979,12 @@ test "if a saved Y is undone and that can't be saved, the real tariff is in the 
   _ = editor.press(raise_rate)
   _ = editor.wait()
   editor = Editor()
-  opened = editor.state.opened
+  opened = editor.pricing()
   _ = editor.press("fY")
   _ = editor.wait()
   add_space_to_table()
   _ = editor.press("u")
-  expect not save_or_print("fees", edit editor.state)
+  expect not editor.close()
   expect json.decode_saved<Pricing>(io.read("fees/unsaved-1.json")) == opened
 }
 
