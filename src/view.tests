@@ -9,33 +9,47 @@ import ./pricing { Limits, Pricing, Typical, sample }
 import ./reader { blanks, pesewas, squeezed }
 
 // The view, with no terminal and no files.
-type Display { app: App, session: ui.Session }
+pub data Display { app: App, session: ui.Session }
 
-fn Display.new(take pricing: Pricing, size: (Int, Int) = (80, 24)) -> Display {
+pub fn Display.new(take pricing: Pricing, size: (Int, Int) = (80, 24)) -> Display {
   Display { app: App(pricing), session: ui.Session.new(size, theme) }
 }
 
 // Returns the screen after these keys are typed.
-fn Display.press(edit self, keys: Str) -> tui.Frame {
+pub fn Display.press(edit self, keys: Str) -> tui.Frame {
   @session.send_keys(keys, uses_alt: false)
   edit app = @app
   @session.render((edit provider) => with ui.View = edit provider { show(edit app) })
 }
 
-fn screen_of(take pricing: Pricing, keys: Str, size: (Int, Int) = (80, 24)) -> Text {
+pub fn screen_of(take pricing: Pricing, keys: Str, size: (Int, Int) = (80, 24)) -> Text {
   var display = Display(pricing, size)
   display.press(keys).text()
 }
 
 // Ignores how much space there is between the cells.
-fn has_row(screen: Str, cells: Str) -> Bool {
+pub fn has_row(screen: Str, cells: Str) -> Bool {
   screen.lines().any(line => squeezed(line).contains(cells))
 }
 
-fn cursor_after(keys: Str) -> Text {
+pub fn cursor_after(keys: Str) -> Text {
   var display = Display(sample())
   ui.highlighted_text(display.press(keys)).trim()
 }
+
+// Draws any letter or symbol, or more often one of the usual keys.
+pub fn draw_key(edit rng: random.Rng) -> Text {
+  if rng.chance(0.3) { return "{Char(u8(rng.between(32, 126)))}" }
+  usual: List<Text> = ["f", "b", "Y", "1", escape, "\r", "\t", backspace, down, right, paste("Y")]
+  usual[rng.below(usual.size)]
+}
+
+// The lines of a screen that's large enough for nothing to wrap or scroll.
+pub fn large_screen(pricing: Pricing, keys: Str) -> List<Text> {
+  screen_of(pricing, keys, size: (180, 50)).lines().map(line => Text(line))
+}
+
+pub type Columns = Int where 80 <= it <= 130
 
 test "the screen shows revenue, the bands, the payments and the findings" {
   screen = screen_of(sample(), "")
@@ -225,13 +239,6 @@ test "whatever is typed, the findings are of the table shown, and undo leads bac
   expect findings.list(display.app.review) == findings.list(Review(display.app.review.pricing))
   for _ in choices { display.app.undo() }
   expect display.app.review.pricing == start
-}
-
-// Draws any letter or symbol, or more often one of the usual keys.
-fn draw_key(edit rng: random.Rng) -> Text {
-  if rng.chance(0.3) { return "{Char(u8(rng.between(32, 126)))}" }
-  usual: List<Text> = ["f", "b", "Y", "1", escape, "\r", "\t", backspace, down, right, paste("Y")]
-  usual[rng.below(usual.size)]
 }
 
 test "only Y, undo and redo discard a tariff in force, and only they and edits a proposal" (
@@ -510,11 +517,6 @@ test "the list of splits gives each way its own saving" {
   expect has_row(screen_of(model.awkward_table(), "s"), "6 2.90 6×1 2.84 3×2 2.60")
 }
 
-// The lines of a screen that's large enough for nothing to wrap or scroll.
-fn large_screen(pricing: Pricing, keys: Str) -> List<Text> {
-  screen_of(pricing, keys, size: (180, 50)).lines().map(line => Text(line))
-}
-
 fn expect_band_row(pricing: Pricing, row: Size, line: Str) {
   (band, savings) = (pricing.bands[row], model.savings(pricing))
   some([from, to, flat, rate, cap, step, agent_flat, agent_rate, rest]) =
@@ -584,8 +586,6 @@ test "each row has the model's flags where there's little to be found" (
   bands = lines.find_where(line => line.contains("Flags")) else panic("the bands have headings")
   for row in 0..pricing.bands.size { expect_band_row(in_order, row, lines[bands + 1 + row]) }
 }
-
-type Columns = Int where 80 <= it <= 130
 
 test "at any width, the selected band shows its flags, its Net and the cursor's value" (
   seed: Int,
@@ -684,40 +684,4 @@ test "at 80 by 24, the bracket and all of the comparison can be read, with figur
   for line in display.app.comparison else panic("it's open") {
     expect screens.any(screen => screen.contains(squeezed(line)))
   }
-}
-
-type Rows = Int where 24 <= it <= 40
-
-test "whatever is pressed, a failed save is in sight, at 80 by 24 or more" (
-  seed: Int,
-  columns: Columns,
-  rows: Rows,
-) {
-  set_time_limit(120s)
-  kept = model.wide_tariff(seed)
-  proposal = Pricing { ..kept, limits: Limits { ..kept.limits, smallest: kept.limits.largest } }
-  var display = Display(model.with_in_force(proposal, kept), size: each((80, 24), (columns, rows)))
-  var rng = random.new(seed)
-  display.app.save_failure = "the disk is full"
-  _ = display.press("")
-  for _ in 0..60 {
-    // These come from the view itself, so they lead to any screen that's added later.
-    listened_for = display.session.active_events()
-    if rng.chance(0.5) {
-      display.session.send_event(listened_for[rng.below(listened_for.size)])
-    } else {
-      display.session.send_keys(draw_key(edit rng), uses_alt: false)
-    }
-
-    expect display.press("").text().contains("Not saved: the disk is full")
-  }
-}
-
-test "a failed save is in sight on a crowded screen, however long its reason" {
-  var display = Display(model.with_in_force(model.crowded_table(), model.awkward_table()))
-  display.app.save_failure = "a/long/path/".repeat(each(1, 30, 340))
-  keys = each("", "s", "s{end}", "c", "c{end}", "f", "b", "df", "{paste("9".repeat(3_000))}\r")
-  screen = display.press(keys).text()
-  expect screen.contains("Not saved:")
-  expect display.app.question is none or screen.contains("Capital Y")
 }
