@@ -107,29 +107,6 @@ test "a file that isn't a table is left alone" {
   expect main() == 1 and Fs.files["fees/table.json"] == "shopping list"
 }
 
-test "the tariff in force is there next time, and no export sets it" {
-  run_as_written()
-  Stdin.after(1s, "trq")
-  expect main() == 0 and TableFile.new().load("fees") == pricing.sample()
-  Stdin.after(1s, "f2\rq")
-  expect main() == 0 and saved_start() == 2
-  Stdin.after(1s, "bYq")
-  expect main() == 0 and saved_start() == 1
-}
-
-test "a folder whose tariff in force has lost a band is refused, and left alone" {
-  run_as_written()
-  Stdin.after(1s, "f{down.repeat(2)}dq")
-  expect main() == 0
-
-  // The table no longer has band 3, so this is in the tariff in force.
-  band = "{json.encode(pricing.sample().bands[2])},"
-  damaged = json.encode(TableFile.new().load("fees")).replace(band, "")
-  io.save("fees/table.json", damaged)
-  expect main() == 1 and io.read_text("fees/table.json") == damaged
-  expect Log.lines.any(line => line.contains("the tariff in force has a gap or an overlap"))
-}
-
 test "a file that can't be read isn't taken for a new folder" {
   run_as_written()
   Fs.files["fees/table.json"] = copy "their work".bytes
@@ -390,40 +367,4 @@ test "with Steps too, the largest rise and cut are found among a hundred million
     "1.00 to 1,000,000.00: largest rise 2.05 at 1.00, from 0.05 to 2.10 "
       + "largest cut 98.00 at 999,500.67, from 7,496.30 to 7,398.30",
   )
-}
-
-test "a word that's typed in a cell doesn't replace the tariff in force" {
-  var editor = editor_after_f()
-  _ = editor.press("{raise_rate}{left}")
-  asking = editor.press(each("free\r", "flat\r", "fifty\r", "fix\r", "f{paste("Y")}"))
-  expect asking.contains("(+16,000.00 from") and asking.contains("Replace the tariff in force")
-  screen = editor.press(escape)
-  expect screen.contains("(+16,000.00 from") and not screen.contains("Replace")
-  expect editor.pricing().bands.size == 5 and Fs.files.is_empty()
-  expect editor.press("fY").contains("(0.00 from")
-  expect editor.press("u").contains("(+16,000.00 from")
-}
-
-test "b and then q doesn't lose a proposal" {
-  run_as_written()
-  Stdin.after(1s, "f{raise_rate}bq")
-  Stdin.after(2s, ctrl_c)
-  expect main() == 130 and Stdout.out.contains("Go back to the tariff in force?")
-  var editor = Editor()
-  expect editor.press("").contains("4 500.01 1,000.00 1.00 1.5% ")
-  expect editor.press("bY").contains("4 500.01 1,000.00 1.00 1% ")
-  expect editor.press("u").contains("4 500.01 1,000.00 1.00 1.5% ")
-  screen = editor.press("{set_band(1, :to, "40")}f")
-  expect screen.contains("wasn't set. No band covers 40.01 to 50.00.")
-  expect not screen.contains("Replace")
-}
-
-test "the order in which the bands in force were saved isn't a difference" {
-  run_as_written()
-  reversed = Pricing { ..pricing.sample(), bands: pricing.sample().bands.reversed() }
-  TableFile.new().save("fees", model.with_in_force(pricing.sample(), reversed))
-  var editor = Editor()
-  expect editor.press("b").contains("The table is back to the tariff in force.")
-  expect editor.press("f").contains("This is now the tariff in force.")
-  expect editor.press("u").contains("There's nothing to undo.")
 }

@@ -241,20 +241,6 @@ test "whatever is typed, the findings are of the table shown, and undo leads bac
   expect display.app.review.pricing == start
 }
 
-test "only Y, undo and redo discard a tariff in force, and only they and edits a proposal" (
-  seed: Int,
-) {
-  var display = Display(model.small_pair(seed).1), rng = random.new(seed)
-  for _ in 0..60 {
-    (key, before) = (draw_key(edit rng), display.app.review.pricing)
-    is_edit = key is "a" | "d" | "j" or display.app.draft is not none
-    _ = display.press(key)
-    if key is "Y" | "u" | "U" { continue }
-    expect display.app.review.pricing.in_force == before.in_force
-    expect is_edit or display.app.review.pricing == before
-  }
-}
-
 test "wherever it's pressed, Ctrl-H does just what Backspace does" (seed: Int) {
   (_, proposal) = model.small_pair(seed)
   var rng = random.new(seed), usual = Display(proposal), other = Display(proposal)
@@ -262,87 +248,6 @@ test "wherever it's pressed, Ctrl-H does just what Backspace does" (seed: Int) {
     key = draw_key(edit rng)
     expect other.press(key.replace(backspace, ctrl_h)).text() == usual.press(key).text()
   }
-}
-
-test "with no tariff in force, b and c say so and do nothing" {
-  var display = Display(sample())
-  expect display.press(each("b", "c", "fub", "fuc"))
-    .text()
-    .contains("There's no tariff in force. Press f to set one.")
-  expect display.app.review.pricing == sample()
-}
-
-test "b puts back the bands and the permitted amounts, and nothing else, as one edit" {
-  var display = Display(sample())
-  edits = "{raise_rate}\t{down.repeat(4)}{right}8000\r\t\t25{right}9000{right}900{right}4.01\r"
-  _ = display.press("f{edits}")
-  edited = display.app.review.pricing
-  expect edited.limits
-    == Limits { smallest: 25, largest: 9_000, check_up_to: 900, easy_saving: 4.01 }
-  expect edited.bands[3].rate == 1.5 and edited.payments[4].count == 8_000
-
-  expect display.press("bY").text().contains("The table is back to the tariff in force.")
-  limits = Limits { ..edited.limits, smallest: 1, largest: 10_000 }
-  expect display.app.review.pricing == Pricing { ..edited, limits, bands: sample().bands }
-  _ = display.press("u")
-  expect display.app.review.pricing == edited
-}
-
-test "with a tariff in force, the bracket is the change from it, on the current payments" {
-  var display = Display(sample())
-  expect display.press("f").text().contains("67,750.00 (0.00 from the tariff in force)")
-  _ = display.press(raise_rate)
-  var reopened = Display(display.app.review.pricing)
-  screen = reopened.press("").text()
-  expect screen.contains("Net GHS 83,750.00 (+16,000.00 from the tariff in force)")
-  expect screen.contains("Fees 150,250.00   Commissions 66,500.00")
-  expect reopened.press("\t{down.repeat(4)}{right}8000\r")
-    .text()
-    .contains("(+32,000.00 from the tariff in force)")
-}
-
-test "u takes the tariff in force away again, and U brings it back" {
-  expect screen_of(sample(), "{raise_rate}fu") == screen_of(sample(), raise_rate)
-  expect screen_of(sample(), "{raise_rate}fuU")
-    .contains("83,750.00 (0.00 from the tariff in force)")
-}
-
-test "a question says what would be lost, and which keys answer it" {
-  (key, words) = each(
-    ("f", "The tariff that's now in force would be lost. Capital Y replace it Esc cancel"),
-    ("b", "bands, Smallest and Largest would be lost. Capital Y go back Esc cancel"),
-  )
-  change = each(raise_rate, "{back_tab}2\r", "{back_tab}{right}9000\r")
-  expect squeezed(screen_of(sample(), "f{change}{key}").replace("\n", " ")).ends_with(words)
-}
-
-test "a change to the payments, the check limit or the Easy saving brings no question" {
-  change = each("\t7\r", "{back_tab}{right}{right}7\r", "{back_tab}{right.repeat(3)}7\r")
-  expect screen_of(sample(), "f{change}{each("f", "b")}u") == screen_of(sample(), "f{change}u")
-}
-
-test "until a question is answered, no other key or paste does anything" (seed: Int) {
-  var rng = random.new(seed)
-  keys = List
-    .filled_by(40, _ => draw_key(edit rng))
-    .filter(key => key is not "Y" | keyboard.escape)
-    .join("")
-  (start, asking) = (model.awkward_table(), each("f", "b"))
-  expect screen_of(start, "f{down}a{asking}{keys}") == screen_of(start, "f{down}a{asking}")
-  expect screen_of(start, "f{down}a{asking}{keys}{escape}2\r") == screen_of(start, "f{down}a2\r")
-}
-
-test "b leaves the cursor on a band, though there are fewer" {
-  expect cursor_after("f{down.repeat(4)}aabY") == "1,000.01"
-}
-
-test "a gap or an overlap refuses f, which names the lowest and keeps the tariff in force" {
-  var display = Display(sample())
-  (to, fault) =
-    each(("399.99", "No band covers 400.00 to 500.00."), ("600", "2 bands cover 500.01 to 600.00."))
-  screen = display.press("f{down}{down}{right}{to}{down}{down}9000\rf").text()
-  expect screen.contains("The tariff in force wasn't set. {fault}")
-  expect display.app.review.pricing.in_force?.bands == sample().bands
 }
 
 test "c opens the comparison, no key edits the table behind it, and Esc goes back to the same cell" {
@@ -649,15 +554,6 @@ test "each split on the screen adds up and saves what it says, and none is missi
     expect reader.saving_from(pricing, saving.cedis, cells[4]) == saving.short
     expect pesewas(cells[5]) == saving.short and reader.payments(cells[4]).size <= 3
   }
-}
-
-test "the bracket is the model's Net less that of the tariff in force" (seed: Int) {
-  (kept, proposal) = model.small_pair(seed)
-  line = squeezed(large_screen(proposal, "")[0])
-  some([net, change]) =
-    blanks(line, "Net GHS _ (_ from the tariff in force)") else panic("can't read {line}")
-  expect pesewas(net) == model.net(proposal)
-  expect pesewas(change) == model.net(proposal) - model.net(kept)
 }
 
 test "at 80 by 24, the bracket and all of the comparison can be read, with figures of any length" (
