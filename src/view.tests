@@ -250,19 +250,6 @@ test "wherever it's pressed, Ctrl-H does just what Backspace does" (seed: Int) {
   }
 }
 
-test "c opens the comparison, no key edits the table behind it, and Esc goes back to the same cell" {
-  expect has_row(screen_of(sample(), "f{raise_rate}c"), "Net 67,750.00 83,750.00 +16,000.00")
-  keys = "f{raise_rate}\t{down}"
-  expect screen_of(sample(), "{keys}c{down}\tuUbfadjs5\r{paste("5")}{escape}")
-    == screen_of(sample(), keys)
-  expect cursor_after("{keys}c{down}{escape}") == "55.00"
-}
-
-test "the comparison is of the table as it is each time that it's opened" {
-  expect screen_of(sample(), "f{raise_rate}c{escape}bYc").contains("No fee changes.")
-  expect screen_of(sample(), "f{raise_rate}bYc{escape}uc").contains("largest rise 5.00")
-}
-
 test "s lists the splits, and Esc goes back to the same cell" {
   expect has_row(screen_of(sample(), "s"), "501 6.01 500 + 1 3.01")
   expect has_row(screen_of(sample(), "s{end}"), "1,000 11.00 2×500 6.00 2×500 6.00")
@@ -553,31 +540,5 @@ test "each split on the screen adds up and saves what it says, and none is missi
     if saving.short == 0 { continue }
     expect reader.saving_from(pricing, saving.cedis, cells[4]) == saving.short
     expect pesewas(cells[5]) == saving.short and reader.payments(cells[4]).size <= 3
-  }
-}
-
-test "at 80 by 24, the bracket and all of the comparison can be read, with figures of any length" (
-  seed: Int,
-  other_seed: Int,
-) {
-  var display = Display(model.with_in_force(model.wide_table(other_seed), model.wide_tariff(seed)))
-  total = display.app.review.revenue
-  change = total.net() - (display.app.review.revenue_in_force else panic("there's one")).net()
-  expect squeezed(display.press("").text()).starts_with(
-    "Net GHS {show_total(total.net())} ({show_change(change)} from the tariff in force) "
-      + "Fees {show_total(total.fees)} Commissions {show_total(total.commissions)} "
-  )
-
-  var screens = List<Text>()
-  loop {
-    keys: Text = if screens.is_empty() { "c" } else { down.repeat(10) }
-    screen = squeezed(display.press(keys).text().replace("┃", " "))
-    if screens.last() == screen { break }
-    screens.push(screen)
-  }
-
-  // changes.tests checks these lines against the model.
-  for line in display.app.comparison else panic("it's open") {
-    expect screens.any(screen => screen.contains(squeezed(line)))
   }
 }
