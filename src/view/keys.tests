@@ -1,5 +1,4 @@
 // Moving, typing values and the keys that edit the table.
-
 import random
 import ../keyboard { back_tab, backspace, ctrl_h, down, escape, left, paste, right, up }
 import ../model
