@@ -1,4 +1,5 @@
 // The comparison's figures, and how they reach the screen and changes.txt.
+import io
 import ./band { Band }
 import ./keyboard { down, escape, paste, raise_rate, set_band, set_limit, set_payment }
 import ./main { Editor, editor_after_f }
@@ -80,6 +81,14 @@ test "a higher rate's gain is all at risk, and is still shown after reopening" {
   expect screen.contains("Easy saving 4.01")
   editor.expect_comparison([], "No fee changes.")
   expect editor.press("u").contains("4 500.01 1,000.00 1.00 1.5% ")
+}
+
+test "an Easy saving of 0 counts as one pesewa" {
+  var editor = editor_after_f()
+  _ = editor.press("{set_limit(:easy_saving, "0")}x")
+  exported = squeezed(io.read_text("fees/changes.txt"))
+  expect exported.contains("Fees at risk 16,000.00 16,000.00")
+  expect exported.contains("for at least 0.01 less")
 }
 
 test "a range can have both a rise and a cut" {

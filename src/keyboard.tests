@@ -11,8 +11,11 @@ pub const end = "\x1b[F"
 pub const back_tab = "\x1b[Z"
 pub const escape = "\x1b"
 pub const backspace = "\x7f"
+pub const delete = "\x1b[3~"
 pub const ctrl_c = "\x03"
 pub const ctrl_h = "\x08"
+pub const ctrl_l = "\x0c"
+pub const ctrl_z = "\x1a"
 
 pub fn paste(text: Str) -> Text { "\x1b[200~{text}\x1b[201~" }
 

@@ -1,6 +1,7 @@
 // Helpers for the tests that run the real main, and then the tests of how it starts, reads keys and
 // ends. The other subjects have files of their own, such as saving.tests and exports.tests.
 import tasks
+import ./changes
 import ./keyboard { backspace, ctrl_c, down, escape, right }
 import ./model
 import ./money
@@ -78,6 +79,22 @@ test "q quits, and the terminal is put back" {
   Stdin.after(2s, "q")
   expect main() == 0 and Terminal.mode is :normal
   expect Stdout.out.contains("Bands")
+}
+
+test "q closes the list of splits or the comparison, and only then quits" {
+  run_as_written()
+  for at, keys in ["fs", "q", "c", "q", "q"] { Stdin.after(1s * (at + 1), keys) }
+  code = main_beside(() => {
+    _ = tasks.sleep(500ms)
+    for title in ["Bands", "Cheaper in pieces", "Bands", changes.heading, "Bands"] {
+      expect Terminal.mode is not :normal and reader.screen(Stdout.out).contains(title)
+      _ = tasks.sleep(1s)
+    }
+
+    expect Terminal.mode is :normal
+  })
+
+  expect code == 0
 }
 
 test "Ctrl-C isn't a success" {

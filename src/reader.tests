@@ -1,5 +1,6 @@
 // Reads figures back from the screen and the exports, as a person would, so that tests can check
 // them against the model. Sums are in pesewas.
+import extra/tui
 import ./model
 import ./pricing { Pricing }
 
@@ -15,6 +16,13 @@ pub fn blanks(text: Str, pattern: Str) -> List<Text>? {
   }
 
   if rest.is_empty() { found } else { none }
+}
+
+// What a terminal of 80 by 24 shows after this output.
+pub fn screen(output: [u8]) -> Text {
+  var pane = tui.Pane.new(80, 24, 0)
+  _ = pane.push(output)
+  pane.frame(0).text()
 }
 
 // Leaves out borders, and has one space between words.

@@ -1,6 +1,8 @@
 // Moving, typing values and the keys that edit the table.
 import random
-import ../keyboard { back_tab, backspace, ctrl_h, down, escape, left, paste, right, up }
+import ../keyboard {
+  back_tab, backspace, ctrl_h, delete, down, escape, left, paste, right, set_band, up,
+}
 import ../model
 import ../pricing { sample }
 
@@ -21,6 +23,14 @@ test "typing a number changes the cell, the revenue and the findings" {
 test "Enter edits what's there, and Backspace starts from nothing" {
   expect cursor_after("\t{right}\r{backspace}1\r") == "40,001"
   expect cursor_after("{down.repeat(4)}{right.repeat(4)}{backspace}\r") == "none"
+}
+
+test "Delete starts from nothing, but does nothing to a value that's being typed" {
+  on_cap = "{down.repeat(4)}{right.repeat(4)}"
+  expect screen_of(sample(), "{on_cap}{delete}").contains("Band 5, Cap: _")
+  expect cursor_after("{on_cap}{delete}\r") == "none"
+  screen = screen_of(sample(), set_band(1, :flat, "12{delete}"))
+  expect has_row(screen, "1 1.00 50.00 12.00") and screen.contains("Net GHS 527,750.00")
 }
 
 test "Ctrl-H erases a digit, and starts from nothing" {
@@ -87,6 +97,21 @@ test "a value that's refused stays to be corrected" {
   expect cursor_after("2q{down}{backspace}\r") == "2.00"
 }
 
+test "each kind of value is refused in its own words, and leaves nothing to undo" {
+  var display = Display(sample())
+  for (keys, refusal) in [
+    (Text("60"), "A band can't end before it starts. Change its other end first."),
+    ("{right.repeat(3)}101", "Type a percentage from 0 to 100, with at most two decimals."),
+    ("{back_tab}0", "The smallest payment has to be above 0, and no more than the largest."),
+    ("{right.repeat(2)}10001", "Type a whole number of cedis from 1 to 10,000."),
+  ] {
+    expect display.press("{keys}\r").text().contains(refusal)
+    _ = display.press(escape)
+  }
+
+  expect display.press("u").text().contains("There's nothing to undo.")
+}
+
 test "moving away accepts what was typed" {
   expect cursor_after("2{down}") == "50.01" and cursor_after("2{down}{up}") == "2.00"
   expect cursor_after("2\t{back_tab}") == "2.00"
@@ -108,6 +133,31 @@ test "j makes the next band follow an edge that has moved" {
   expect screen_of(sample(), "{right}100\r").contains("Overlap: 2 bands cover 50.01 to 100.00.")
   screen = screen_of(sample(), "{right}100\rj")
   expect has_row(screen, "2 100.01 250.00") and not screen.contains("Overlap")
+}
+
+test "j doesn't leave a neighbor empty, and a doesn't divide a band of one amount" {
+  var display = Display(sample())
+  unjoined = display.press("{set_band(1, :to, "250")}j").text()
+  expect unjoined.contains(
+    "That would leave a neighbor with no amounts. Change or delete it first."
+  )
+  expect has_row(unjoined, "2 50.01 250.00")
+  expect display.press("u").text().contains("Net GHS 67,750.00")
+
+  undivided = display.press("{set_band(1, :to, "1")}ja").text()
+  expect undivided.contains("A band of one amount can't be divided.")
+  expect display.app.review.bands.size == 5 and undivided.contains("Net GHS 39,750.00")
+}
+
+test "in the findings, no key starts a value or changes a row" {
+  var display = Display(sample())
+  _ = display.press("\t\t")
+  for key in ["5", "a", "d", "j", "\r"] {
+    _ = display.press(key)
+    expect display.app.draft is none and display.app.review.pricing == sample()
+  }
+
+  expect display.press("u").text().contains("There's nothing to undo.")
 }
 
 test "every row can be deleted, and a table built from nothing" {
