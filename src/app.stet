@@ -28,6 +28,14 @@ pub type Notice = done(Text) | refused(Text) | warning(Text)
 // What's waiting for the user's yes, since it would discard a tariff in force or a proposal.
 pub type Question = replace_in_force | go_back
 
+// What's open on the screen, which takes the keys.
+pub type Mode =
+  | browsing
+  | typing(Draft)
+  | asking(Question)
+  | listing_splits(selected_row: Size)
+  | comparing(lines: Frozen<List<Text>>)
+
 pub const nothing_in_force = "There's no tariff in force. Press f to set one."
 
 pub type App {
@@ -37,16 +45,10 @@ pub type App {
   // Net revenue when the table was opened, in pesewas. It's used if there's no tariff in force.
   pub readonly opening_net: i128,
   pub cursor: Cursor = Cursor {},
-  pub draft: Draft? = none,
+  pub readonly mode: Mode = :browsing,
   pub notice: Notice? = none,
-  // No key does anything but answer it, while it's there.
-  pub readonly question: Question? = none,
   // Why the table isn't saved, until it is.
   pub save_failure: Text? = none,
-  // The selected row in the list of splits, while that's open.
-  pub split_row: Size? = none,
-  // The comparison's lines, while that's open. No key edits the table then.
-  pub comparison: Frozen<List<Text>>? = none,
   // The tables that undo and redo go to, with the nearest last.
   earlier: List<Frozen<Pricing>> = [],
   undone: List<Frozen<Pricing>> = [],
@@ -104,11 +106,17 @@ fn App.switch_to(edit self, take pricing: Pricing) {
   @review = reviewed(pricing)
 }
 
+// Drops a draft, says no to a question, or leaves the list of splits or the comparison.
+pub fn App.close(edit self) { @mode = :browsing }
+
+// Starts a draft, or changes its text.
+pub fn App.set_draft(edit self, take draft: Draft) { @mode = :typing(draft) }
+
 // Returns false if the draft is refused, and leaves it to be corrected.
 pub fn App.accept_draft(edit self) -> Bool {
-  draft = @draft else return true
+  :typing(draft) = copy @mode else return true
   is_accepted = @change((edit pricing, edit _) => draft.cell.set(edit pricing, draft.text))
-  if is_accepted { @draft = none }
+  if is_accepted { @close() }
   is_accepted
 }
 
@@ -149,15 +157,15 @@ spec fn is_put_in_force(before: Pricing, after: Pricing) -> Bool {
 
 pub fn App.set_in_force(edit self) {
   claim if not coverage.is_covered_once(old @review.pricing) {
-    @review.pricing == old @review.pricing and @question == old @question
+    @review.pricing == old @review.pricing and @mode == old @mode
   } else if old @review.pricing.is_proposal() {
-    @review.pricing == old @review.pricing and @question == :replace_in_force
+    @review.pricing == old @review.pricing and @mode == :asking(:replace_in_force)
   } else {
-    is_put_in_force(old @review.pricing, @review.pricing) and @question == old @question
+    is_put_in_force(old @review.pricing, @review.pricing) and @mode == old @mode
   }
 
   if @review.faults.is_empty() and @review.pricing.is_proposal() {
-    @question = :replace_in_force
+    @mode = :asking(:replace_in_force)
   } else {
     @put_in_force()
   }
@@ -180,9 +188,9 @@ fn App.put_in_force(edit self) {
 
 pub fn App.go_back_to_in_force(edit self) {
   claim @review.pricing == old @review.pricing
-  claim @question == if old @review.pricing.is_proposal() { :go_back } else { old @question }
+  claim @mode == if old @review.pricing.is_proposal() { :asking(:go_back) } else { old @mode }
 
-  if @review.pricing.is_proposal() { @question = :go_back } else { @restore_in_force() }
+  if @review.pricing.is_proposal() { @mode = :asking(:go_back) } else { @restore_in_force() }
 }
 
 fn App.restore_in_force(edit self) {
@@ -192,32 +200,34 @@ fn App.restore_in_force(edit self) {
 }
 
 pub fn App.answer_yes(edit self) {
-  claim if old @question == :replace_in_force and coverage.is_covered_once(old @review.pricing) {
+  claim if old @mode == :asking(:replace_in_force)
+      and coverage.is_covered_once(old @review.pricing) {
     is_put_in_force(old @review.pricing, @review.pricing)
-  } else if old @question == :go_back {
+  } else if old @mode == :asking(:go_back) {
     @review.pricing.in_force == old @review.pricing.in_force
   } else {
     @review.pricing == old @review.pricing
   }
 
-  match @question.take() {
-    some(:replace_in_force) => @put_in_force()
-    some(:go_back) => @restore_in_force()
-    none => {}
+  :asking(question) = @mode else return
+  @close()
+  match question {
+    :replace_in_force => @put_in_force()
+    :go_back => @restore_in_force()
   }
 }
-
-pub fn App.answer_no(edit self) { @question = none }
 
 // Opens the list of splits at the first that's in the selected band or above it.
 pub fn App.open_splits(edit self) {
   from = @review.pricing.bands.get(@cursor.band)?.from else 0
-  @split_row = @review.splits.find_where(split => Cedis(split.cedis) >= from) else 0
+  @select_split(@review.splits.find_where(split => Cedis(split.cedis) >= from) else 0)
 }
+
+pub fn App.select_split(edit self, row: Size) { @mode = :listing_splits(row) }
 
 pub fn App.open_comparison(edit self) {
   found = comparison.of(@review) else return @refuse(nothing_in_force)
-  @comparison = Frozen.of(changes.lines(found))
+  @mode = :comparing(Frozen.of(changes.lines(found)))
 }
 
 pub fn App.undo(edit self) {

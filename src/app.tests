@@ -28,17 +28,18 @@ fn App.select(edit self, row: Row) {
 
 // Types into the editor, and makes the same change to `expected`.
 fn App.enter(edit self, cell: Cell, typed: Str, edit expected: Pricing) {
-  @draft = Draft { cell, text: typed }
-  expect @accept_draft() == (@draft is none)
+  @set_draft(Draft { cell, text: typed })
+  expect @accept_draft() == (@mode is :browsing)
+  @close()
   cell.set(edit expected, typed)
 }
 
 // Expects this question if the table is a proposal, and answers it. Returns whether it said yes.
 fn App.answer_any(edit self, question: Question, is_meant: Bool, before: Pricing) -> Bool {
   is_asked = model.is_proposal(before)
-  expect @question == if is_asked { question } else { none }
+  expect @mode == if is_asked { :asking(question) } else { :browsing }
   expect not is_asked or @review.pricing == before
-  if is_meant { @answer_yes() } else { @answer_no() }
+  if is_meant { @answer_yes() } else { @close() }
   is_asked and is_meant
 }
 
@@ -129,7 +130,7 @@ test "edits, undo and redo agree with a plain list of tables" (seed: Int, steps:
       history.push(expected)
     }
 
-    expect app.review.pricing == history[at] and app.question is none
+    expect app.review.pricing == history[at] and app.mode is :browsing
     expect (app.notice is some(:refused(_))) == is_refused
     expect app.cursor.band < max(history[at].bands.size, 1)
     expect app.cursor.payment < max(history[at].payments.size, 1)
@@ -146,5 +147,5 @@ test "bands that start together, or are repeated, are compared in any order" {
   proposal = Pricing { ..sample(), bands: sample().bands + proposed }
   var app = App(model.with_in_force(proposal, Pricing { ..proposal, bands: sample().bands + kept }))
   if each(false, true) { app.set_in_force() } else { app.go_back_to_in_force() }
-  expect (app.question is not none) == is_asked and app.earlier.is_empty()
+  expect (app.mode is :asking(_)) == is_asked and app.earlier.is_empty()
 }

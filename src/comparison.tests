@@ -183,7 +183,8 @@ test "at 80 by 24, the bracket and all of the comparison can be read, with figur
   }
 
   // changes.tests checks these lines against the model.
-  for line in display.app.comparison else panic("it's open") {
+  :comparing(shown) = display.app.mode else panic("it's open")
+  for line in shown {
     expect screens.any(screen => screen.contains(squeezed(line)))
   }
 }

@@ -167,7 +167,7 @@ test "only Y, undo and redo discard a tariff in force, and only they and edits a
   var display = Display(model.small_pair(seed).1), rng = random.new(seed)
   for _ in 0..60 {
     (key, before) = (draw_key(edit rng), display.app.review.pricing)
-    is_edit = key is "a" | "d" | "j" or display.app.draft is not none
+    is_edit = key is "a" | "d" | "j" or display.app.mode is :typing(_)
     _ = display.press(key)
     if key is "Y" | "u" | "U" { continue }
     expect display.app.review.pricing.in_force == before.in_force

@@ -132,5 +132,5 @@ test "a failed save is in sight on a crowded screen, however long its reason" {
   keys = each("", "s", "s{end}", "c", "c{end}", "f", "b", "df", "{paste("9".repeat(3_000))}\r")
   screen = display.press(keys).text()
   expect screen.contains("Not saved:")
-  expect display.app.question is none or screen.contains("Capital Y")
+  expect display.app.mode is not :asking(_) or screen.contains("Capital Y")
 }

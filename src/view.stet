@@ -27,7 +27,11 @@ pub const theme = ui.Theme { selection: strong, inactive_selection: plain }
 pub fn show(edit app: App) {
   ui.intercept_keys(event => {
     app.notice = none
-    if app.question is none { type_in_draft(edit app, event) } else { answer(edit app, event) }
+    match app.mode {
+      :typing(draft) => type_in_draft(edit app, draft, event)
+      :asking(_) => answer(edit app, event)
+      :browsing | :listing_splits(_) | :comparing(_) => false
+    }
   })
 
   ui.autofocus("bands")
@@ -50,8 +54,8 @@ pub fn show(edit app: App) {
   if ui.is_pressed(:char('c')) { app.open_comparison() }
   if ui.is_pressed(:char('s')) { app.open_splits() }
   if ui.is_pressed(:char('q')) { ui.quit() }
-  if app.split_row is some(row) { splits_dialog(edit app, row) }
-  if app.comparison is some(lines) { comparison_dialog(edit app, lines) }
+  if app.mode is :listing_splits(row) { splits_dialog(edit app, row) }
+  if app.mode is :comparing(lines) { comparison_dialog(edit app, lines) }
 }
 
 fn focused_cell(app: App) -> Cell? {

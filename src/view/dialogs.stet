@@ -16,7 +16,7 @@ fn splits_dialog(edit app: App, selected: Size) {
   ui.dialog("splits", "Cheaper in pieces", width: :fill, height: :fill, () => {
     scope_heading(findings.scope(review))
     ui.autofocus("splits")
-    app.split_row = ui.table_list("splits", split_columns, found.size, selected, (row, column) => {
+    moved_to = ui.table_list("splits", split_columns, found.size, selected, (row, column) => {
       text = split_text(found[row], column)
       ui.text(
         text,
@@ -25,10 +25,11 @@ fn splits_dialog(edit app: App, selected: Size) {
       )
     })
 
+    app.select_split(moved_to)
     messages(app)
     key_line([("↑↓ PgUp PgDn Home End", "move"), ("Esc", "back")])
     if ui.is_pressed(:escape) or ui.is_pressed(:char('s')) or ui.is_pressed(:char('q')) {
-      app.split_row = none
+      app.close()
     }
   })
 }
@@ -59,7 +60,7 @@ fn comparison_dialog(edit app: App, lines: Frozen<List<Text>>) {
     messages(app)
     key_line([("↑↓ PgUp PgDn Home End", "scroll"), ("x", "export changes"), ("Esc", "back")])
     if ui.is_pressed(:escape) or ui.is_pressed(:char('c')) or ui.is_pressed(:char('q')) {
-      app.comparison = none
+      app.close()
     }
   })
 }

@@ -15,7 +15,7 @@ test "the list of splits opens at the selected band's first" {
   (pricing.bands[1].to, pricing.bands[2].from) = (2.99, 3)
   var display = Display(pricing)
   _ = display.press("{down}{down}s")
-  expect display.app.split_row is some(row) and display.app.review.splits[row].cedis == 3
+  expect display.app.mode is :listing_splits(row) and display.app.review.splits[row].cedis == 3
 }
 
 test "the list of splits may be empty" {
@@ -25,7 +25,7 @@ test "the list of splits may be empty" {
 test "hundreds of unchecked bands leave room for the list of splits, and Tab reaches them all" {
   var display = Display(model.crowded_table())
   screen = display.press("s{down}").text()
-  expect display.app.split_row == 1 and screen.contains("in bands 4, 5, 6,")
+  expect display.app.mode is :listing_splits(1) and screen.contains("in bands 4, 5, 6,")
   expect has_row(screen, "6 2.90 6×1 2.84 3×2 2.60")
   expect screen_of(model.crowded_table(), "s\t{end}").contains("597.")
 }

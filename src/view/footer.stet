@@ -4,9 +4,9 @@ part of view
 fn footer(app: App) {
   ui.column(padding: (1, 0), () => {
     messages(app)
-    if app.question is some(question) { return question_lines(question) }
+    if app.mode is :asking(question) { return question_lines(question) }
     if app.notice is none { ui.label(focused_cell(app)?.hint() else "", style: muted) }
-    if app.draft is some(draft) {
+    if app.mode is :typing(draft) {
       ui.styled_text([
         Run { text: "{draft.cell.title()}: " },
         Run { text: "{draft.text}_", style: Style { color: :cyan, bold: true } },

@@ -13,19 +13,21 @@ fn start_draft_on_key(edit app: App, cell: Cell) {
       else => return false
     }
 
-    app.draft = Draft { cell, text }
+    app.set_draft(Draft { cell, text })
     true
   })
 }
 
-// Returns true if a draft took the event. As in a spreadsheet, moving away accepts the draft.
-fn type_in_draft(edit app: App, event: tui.Event) -> Bool {
-  edit draft = app.draft else return false
+// Returns true if the draft took the event. As in a spreadsheet, moving away accepts the draft.
+fn type_in_draft(edit app: App, take draft: Draft, event: tui.Event) -> Bool {
   match event {
-    :key(:char(char), :plain) => draft.text.push_char(char)
-    :paste(text) => draft.text.add(text.trim())
-    :key(:backspace, _) | :key(:char('h'), :ctrl) => _ = draft.text.pop()
-    :key(:escape, _) => app.draft = none
+    :key(:char(char), :plain) => app.set_draft(Draft { ..draft, text: "{draft.text}{char}" })
+    :paste(pasted) => app.set_draft(Draft { ..draft, text: draft.text + pasted.trim() })
+    :key(:backspace, _) | :key(:char('h'), :ctrl) => {
+      _ = draft.text.pop()
+      app.set_draft(draft)
+    }
+    :key(:escape, _) => app.close()
     :key(:enter, _) => _ = app.accept_draft()
     :key(:up | :down | :left | :right | :tab, _) => return not app.accept_draft()
     else => return not always_works(event)
@@ -39,7 +41,7 @@ pub fn answer(edit app: App, event: tui.Event) -> Bool {
   claim if event is not :key(:char('Y'), :plain) { app.review.pricing == old app.review.pricing }
 
   if event is :key(:char('Y'), :plain) { app.answer_yes() }
-  if event is :key(:escape, _) { app.answer_no() }
+  if event is :key(:escape, _) { app.close() }
   not always_works(event)
 }
 
@@ -56,7 +58,7 @@ fn after_arrows<T: Copy + Equal>(fields: [T], field: T) -> T {
 
 // The key works in the comparison too, though a dialog keeps keys from the shortcuts outside it.
 pub fn is_export_of_changes_pressed(app: App) -> Bool {
-  if app.comparison is none { return ui.is_pressed(:char('x')) }
+  if app.mode is not :comparing(_) { return ui.is_pressed(:char('x')) }
   var is_pressed = false
   ui.intercept_keys(event => {
     is_pressed = event is :key(:char('x'), :plain)

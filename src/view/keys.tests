@@ -154,7 +154,7 @@ test "in the findings, no key starts a value or changes a row" {
   _ = display.press("\t\t")
   for key in ["5", "a", "d", "j", "\r"] {
     _ = display.press(key)
-    expect display.app.draft is none and display.app.review.pricing == sample()
+    expect display.app.mode is :browsing and display.app.review.pricing == sample()
   }
 
   expect display.press("u").text().contains("There's nothing to undo.")
