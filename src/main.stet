@@ -90,8 +90,14 @@ fn State.save(edit self, folder: Path) {
   if @is_edited() { @has_saved_edit = true }
 }
 
-// These handlers are here so that the view needs no files.
-fn handle_files(folder: Path, edit state: State) {
+// This runs after every key or timer.
+fn run_pass(folder: Path, edit state: State) {
+  export = view.show(edit state.app)
+  handle_files(folder, edit state, export)
+}
+
+// Writes the export that a key has asked for, if any, and saves the table soon after it changes.
+fn handle_files(folder: Path, edit state: State, export: view.Export?) {
   // What's exported is the table on the screen, whether or not that's been saved.
   claim before exports.write_tariff(into, file, exported) {
     into == folder and file == old state.file and exported == old state.app.review.pricing
@@ -106,16 +112,11 @@ fn handle_files(folder: Path, edit state: State) {
   }
 
   edit app = state.app
-  if ui.is_pressed(:char('t')) {
-    app.notice = exports.write_tariff(folder, state.file, app.review.pricing)
-  }
-
-  if ui.is_pressed(:char('r')) {
-    app.notice = exports.write_review(folder, state.file, app.review)
-  }
-
-  if view.is_export_of_changes_pressed(app) {
-    app.notice = exports.write_changes(folder, state.file, app.review)
+  match export {
+    some(:tariff) => app.notice = exports.write_tariff(folder, state.file, app.review.pricing)
+    some(:review) => app.notice = exports.write_review(folder, state.file, app.review)
+    some(:changes) => app.notice = exports.write_changes(folder, state.file, app.review)
+    none => {}
   }
 
   if not state.is_saved() and ui.every("save", save_interval) { state.save(folder) }
@@ -127,8 +128,7 @@ fn run_on_screen(folder: Path, edit state: State) -> ui.Ending {
   options = ui.Options { theme: view.theme, uses_mouse: false, uses_alt: false }
   (ending, received) = terminal.full_screen(time_to_stop, screen => with ScreenIo = screen.io() {
     ui.run(edit state, options, (edit draft, edit provider) => with ui.View = edit provider {
-      view.show(edit draft.app)
-      handle_files(folder, edit draft)
+      run_pass(folder, edit draft)
     })
   })
 

@@ -23,8 +23,7 @@ pub fn Editor.press(edit self, keys: Str) -> Text {
   @session.send_keys(keys, uses_alt: false)
   edit state = @state
   frame = @session.render((edit provider) => with ui.View = edit provider {
-    view.show(edit state.app)
-    handle_files("fees", edit state)
+    run_pass("fees", edit state)
   })
 
   reader.squeezed(frame.text())

@@ -1,4 +1,5 @@
-// What the screen shows, and what each key does.
+// What the screen shows. This file has its layout, the lines at the top and the findings, and
+// view/keys.stet says what each key does.
 part view/dialogs, view/footer, view/keys, view/tables
 
 import unicode
@@ -24,19 +25,11 @@ pub const theme = ui.Theme { selection: strong, inactive_selection: plain }
 
 // This runs again after every key or timer, so change the state only inside a handler, such as
 // `if ui.is_pressed(…)`.
-pub fn show(edit app: App) {
-  ui.intercept_keys(event => {
-    app.notice = none
-    match app.mode {
-      :typing(draft) => type_in_draft(edit app, draft, event)
-      :asking(_) => answer(edit app, event)
-      :browsing | :listing_splits(_) | :comparing(_) => false
-    }
-  })
-
+pub fn show(edit app: App) -> Export? {
+  intercept_keys(edit app)
   ui.autofocus("bands")
   revenue_line(app)
-  limits_line(edit app)
+  limits_line(app)
   ui.with_size((width, height) => {
     bands_pane(edit app, width, max_height: height * 3 / 5)
     ui.row(height: :fill, () => {
@@ -46,16 +39,10 @@ pub fn show(edit app: App) {
   })
 
   footer(app)
-  if focused_cell(app) is some(cell) { start_draft_on_key(edit app, cell) }
-  if ui.is_pressed(:char('u')) { app.undo() }
-  if ui.is_pressed(:char('U')) { app.redo() }
-  if ui.is_pressed(:char('f')) { app.set_in_force() }
-  if ui.is_pressed(:char('b')) { app.go_back_to_in_force() }
-  if ui.is_pressed(:char('c')) { app.open_comparison() }
-  if ui.is_pressed(:char('s')) { app.open_splits() }
-  if ui.is_pressed(:char('q')) { ui.quit() }
+  var export = browsing_keys(edit app)
   if app.mode is :listing_splits(row) { splits_dialog(edit app, row) }
-  if app.mode is :comparing(lines) { comparison_dialog(edit app, lines) }
+  if app.mode is :comparing(lines) { export = comparison_dialog(edit app, lines) }
+  export
 }
 
 fn focused_cell(app: App) -> Cell? {
@@ -115,9 +102,8 @@ fn change_style(change: i128) -> Style {
   }
 }
 
-fn limits_line(edit app: App) {
+fn limits_line(app: App) {
   ui.control("limits", is_focused => {
-    app.cursor.limit_field = after_arrows(LimitField.all, app.cursor.limit_field)
     var runs = List<Run>()
     for field in LimitField.all {
       is_selected = is_focused and field == app.cursor.limit_field

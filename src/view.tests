@@ -17,7 +17,7 @@ pub fn Display.new(take pricing: Pricing, size: (Int, Int) = (80, 24)) -> Displa
 pub fn Display.press(edit self, keys: Str) -> tui.Frame {
   @session.send_keys(keys, uses_alt: false)
   edit app = @app
-  @session.render((edit provider) => with ui.View = edit provider { show(edit app) })
+  @session.render((edit provider) => with ui.View = edit provider { _ = show(edit app) })
 }
 
 pub fn screen_of(take pricing: Pricing, keys: Str, size: (Int, Int) = (80, 24)) -> Text {

@@ -28,9 +28,7 @@ fn splits_dialog(edit app: App, selected: Size) {
     app.select_split(moved_to)
     messages(app)
     key_line([("↑↓ PgUp PgDn Home End", "move"), ("Esc", "back")])
-    if ui.is_pressed(:escape) or ui.is_pressed(:char('s')) or ui.is_pressed(:char('q')) {
-      app.close()
-    }
+    splits_keys(edit app)
   })
 }
 
@@ -54,13 +52,14 @@ fn split_text(split: Split, column: Size) -> Text {
   }
 }
 
-fn comparison_dialog(edit app: App, lines: Frozen<List<Text>>) {
+fn comparison_dialog(edit app: App, lines: Frozen<List<Text>>) -> Export? {
+  var export: Export? = none
   ui.dialog("comparison", changes.heading, width: :fill, height: :fill, () => {
     ui.scroll_list("comparison", lines.size, at => ui.text(lines[at]))
     messages(app)
     key_line([("↑↓ PgUp PgDn Home End", "scroll"), ("x", "export changes"), ("Esc", "back")])
-    if ui.is_pressed(:escape) or ui.is_pressed(:char('c')) or ui.is_pressed(:char('q')) {
-      app.close()
-    }
+    export = comparison_keys(edit app)
   })
+
+  export
 }

@@ -67,10 +67,6 @@ fn bands_pane(edit app: App, width: Size, max_height: Size) {
   title = if columns.size < titles.size { "Bands (← → for more columns)" } else { "Bands" }
   ui.panel(title, height: :fixed(min(count + 3, max_height)), () => {
     app.cursor.band = draw_table("bands", columns, rows, app.cursor.band, room)
-    app.cursor.band_field = after_arrows(BandField.all, app.cursor.band_field)
-    if ui.is_pressed(:char('a')) { app.add_band() }
-    if ui.is_pressed(:char('d')) { app.delete_band() }
-    if ui.is_pressed(:char('j')) { app.join_neighbors() }
   })
 }
 
@@ -106,9 +102,6 @@ fn payments_pane(edit app: App) {
   titles = PaymentField.all.map(field => field.title) + ["Fee"]
   ui.panel("Typical payments", width: :fit, padding: (1, 0), () => {
     app.cursor.payment = draw_table("payments", columns_of(titles, rows), rows, app.cursor.payment)
-    app.cursor.payment_field = after_arrows(PaymentField.all, app.cursor.payment_field)
-    if ui.is_pressed(:char('a')) { app.add_payment() }
-    if ui.is_pressed(:char('d')) { app.delete_payment() }
   })
 }
 
