@@ -6,6 +6,7 @@ import unicode
 import extra/term_ui as ui
 import extra/tui { Run, Style }
 import ./app { App, Draft, Question }
+import ./band { Charge }
 import ./cells { BandField, Cell, LimitField, PaymentField }
 import ./changes
 import ./findings

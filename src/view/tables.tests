@@ -142,9 +142,10 @@ test "at any width, the selected band shows its flags, its Net and the cursor's 
   var frame = display.press(down.repeat(selected))
 
   // The tests above check these cells against the model.
+  table_columns = band_columns(display.app, none)
   rows = List.filled_by(
     display.app.review.bands.size,
-    row => band_row(display.app, row, none).map(run => run.text),
+    row => table_columns.map(column => column.cells[row].text),
   )
   (cells, titles) =
     (rows[selected], "# From To Flat Rate Cap Step Agent Agent_% Flags Net".words().list())
