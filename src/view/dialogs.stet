@@ -1,27 +1,42 @@
 // Draws the list of splits and the comparison, which each cover the whole screen.
 part of view
 
-const split_columns = [
-  ui.TableColumn { title: "Amount", width: :fixed(6), align: :right },
-  ui.TableColumn { title: "Fee", width: :fit, align: :right },
-  ui.TableColumn { title: " Cheapest pieces" },
-  ui.TableColumn { title: "Saves", width: :fit, align: :right },
-  ui.TableColumn { title: " In 2 or 3 payments" },
-  ui.TableColumn { title: "Saves", width: :fit, align: :right },
-]
+table SplitColumn | title: Str            | width: ui.Length | align: ui.Align {
+  amount          | "Amount"              | :fixed(6)        | :right
+  fee             | "Fee"                 | :fit             | :right
+  cheapest_pieces | " Cheapest pieces"    | :fill            | :left
+  cheapest_saving | "Saves"               | :fit             | :right
+  short_pieces    | " In 2 or 3 payments" | :fill            | :left
+  short_saving    | "Saves"               | :fit             | :right
+}
+
+fn SplitColumn.text_for(self, split: Split) -> Text {
+  match self {
+    :amount => split.cedis.with_commas()
+    :fee => money.show(split.fee)
+    :cheapest_pieces => " {findings.pieces(split.cheapest)}"
+    :cheapest_saving => money.show(split.saving(split.cheapest))
+    :short_pieces => if split.short is some(way) { " {findings.pieces(way)}" } else { "" }
+    :short_saving => if split.short is some(way) { money.show(split.saving(way)) } else { "" }
+  }
+}
 
 fn splits_dialog(edit app: App, selected: Size) {
   review = copy app.review
   found = review.splits
+  headings = SplitColumn.all.map(column => {
+    ui.TableColumn { title: column.title, width: column.width, align: column.align }
+  })
+
   ui.dialog("splits", "Cheaper in pieces", width: :fill, height: :fill, () => {
     scope_heading(findings.scope(review))
     ui.autofocus("splits")
-    moved_to = ui.table_list("splits", split_columns, found.size, selected, (row, column) => {
-      text = split_text(found[row], column)
+    moved_to = ui.table_list("splits", headings, found.size, selected, (row, at) => {
+      column = SplitColumn.all[at]
       ui.text(
-        text,
+        column.text_for(found[row]),
         style: Style { color: if row == selected { :cyan } else { :usual } },
-        align: split_columns[column].align,
+        align: column.align,
       )
     })
 
@@ -39,17 +54,6 @@ fn scope_heading(scope: Str) {
     if scope.size <= columns * most_rows { return ui.text(scope, style: muted) }
     ui.scroll("scope", height: :fixed(most_rows), () => ui.text(scope, style: muted))
   })
-}
-
-fn split_text(split: Split, column: Size) -> Text {
-  match column {
-    0 => split.cedis.with_commas()
-    1 => money.show(split.fee)
-    2 => " {findings.pieces(split.cheapest)}"
-    3 => money.show(split.saving(split.cheapest))
-    4 => if split.short is some(way) { " {findings.pieces(way)}" } else { "" }
-    else => if split.short is some(way) { money.show(split.saving(way)) } else { "" }
-  }
 }
 
 fn comparison_dialog(edit app: App, lines: Frozen<List<Text>>) -> Export? {
