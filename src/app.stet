@@ -4,9 +4,8 @@ import ./changes
 import ./comparison
 import ./coverage
 import ./findings
-import ./in_force { InForce }
 import ./money { Cedis }
-import ./pricing { Pricing, Typical }
+import ./pricing { Pricing, Typical, is_put_in_force }
 import ./review { Review }
 import ./rows
 
@@ -53,7 +52,11 @@ pub type App {
   earlier: List<Frozen<Pricing>> = [],
   undone: List<Frozen<Pricing>> = [],
 }
-  claim every pub method except [set_in_force, answer_yes, undo, redo] {
+  // A question is open only while a yes can be carried out, so the answer needn't look again.
+  claim if @mode is :asking(_) { @review.pricing.is_proposal() }
+  claim if @mode is :asking(:replace_in_force) { @review.faults.is_empty() }
+
+  claim every pub method except [request_set_in_force, answer_yes, undo, redo] {
     @review.pricing.in_force == old @review.pricing.in_force
   }
 
@@ -100,7 +103,9 @@ fn App.change(edit self, make_change: fn(edit Pricing, edit Cursor) fails Refusa
   true
 }
 
+// Whatever was open was about the table as it was, so it's closed.
 fn App.switch_to(edit self, take pricing: Pricing) {
+  @close()
   @cursor.band = min(@cursor.band, max(pricing.bands.size - 1, 0))
   @cursor.payment = min(@cursor.payment, max(pricing.payments.size - 1, 0))
   @review = reviewed(pricing)
@@ -147,74 +152,68 @@ pub fn App.delete_payment(edit self) {
   _ = @change((edit pricing, edit cursor) => _ = pricing.payments.remove(cursor.payment))
 }
 
-// Whether `after` has the bands and the permitted amounts of `before` as its tariff in force.
-spec fn is_put_in_force(before: Pricing, after: Pricing) -> Bool {
-  after.in_force is some(kept)
-    and is_permutation(kept.bands, before.bands)
-    and kept.smallest == before.limits.smallest
-    and kept.largest == before.limits.largest
-}
+const now_in_force = "This is now the tariff in force."
+const back_in_force = "The table is back to the tariff in force."
 
-pub fn App.set_in_force(edit self) {
+// This is f. It asks first if a different tariff is in force.
+pub fn App.request_set_in_force(edit self) {
   claim if not coverage.is_covered_once(old @review.pricing) {
     @review.pricing == old @review.pricing and @mode == old @mode
   } else if old @review.pricing.is_proposal() {
     @review.pricing == old @review.pricing and @mode == :asking(:replace_in_force)
   } else {
-    is_put_in_force(old @review.pricing, @review.pricing) and @mode == old @mode
+    is_put_in_force(old @review.pricing, @review.pricing) and @mode is not :asking(_)
   }
 
-  if @review.faults.is_empty() and @review.pricing.is_proposal() {
+  if @review.faults.first() is some(fault) {
+    @refuse("The tariff in force wasn't set. {findings.of_fault(fault).text}")
+  } else if @review.pricing.in_force is none {
+    @set_in_force()
+  } else if @review.pricing.is_proposal() {
     @mode = :asking(:replace_in_force)
   } else {
-    @put_in_force()
+    @notice = :done(now_in_force)
   }
 }
 
-fn App.put_in_force(edit self) {
-  if @review.faults.first() is some(fault) {
-    return @refuse("The tariff in force wasn't set. {findings.of_fault(fault).text}")
-  }
-
-  if @review.pricing.in_force is none or @review.pricing.is_proposal() {
-    _ = @change((edit pricing, edit _) => {
-      (smallest, largest) = (pricing.limits.smallest, pricing.limits.largest)
-      pricing.in_force = InForce { smallest, largest, bands: pricing.bands }
-    })
-  }
-
-  @notice = :done("This is now the tariff in force.")
-}
-
-pub fn App.go_back_to_in_force(edit self) {
+// This is b. It asks first if there's a proposal to lose, and otherwise has nothing to change.
+pub fn App.request_go_back(edit self) {
   claim @review.pricing == old @review.pricing
   claim @mode == if old @review.pricing.is_proposal() { :asking(:go_back) } else { old @mode }
 
-  if @review.pricing.is_proposal() { @mode = :asking(:go_back) } else { @restore_in_force() }
-}
-
-fn App.restore_in_force(edit self) {
-  restored = @review.pricing.as_in_force() else return @refuse(nothing_in_force)
-  if @review.pricing.is_proposal() { _ = @change((edit pricing, edit _) => pricing = restored) }
-  @notice = :done("The table is back to the tariff in force.")
+  if @review.pricing.in_force is none {
+    @refuse(nothing_in_force)
+  } else if @review.pricing.is_proposal() {
+    @mode = :asking(:go_back)
+  } else {
+    @notice = :done(back_in_force)
+  }
 }
 
 pub fn App.answer_yes(edit self) {
-  claim if old @mode == :asking(:replace_in_force)
-      and coverage.is_covered_once(old @review.pricing) {
-    is_put_in_force(old @review.pricing, @review.pricing)
-  } else if old @mode == :asking(:go_back) {
-    @review.pricing.in_force == old @review.pricing.in_force
-  } else {
-    @review.pricing == old @review.pricing
+  claim match old @mode {
+    :asking(:replace_in_force) => is_put_in_force(old @review.pricing, @review.pricing)
+    :asking(:go_back) => @review.pricing.in_force == old @review.pricing.in_force
+    else => @review.pricing == old @review.pricing
   }
 
   :asking(question) = @mode else return
   @close()
   match question {
-    :replace_in_force => @put_in_force()
-    :go_back => @restore_in_force()
+    :replace_in_force => @set_in_force()
+    :go_back => @go_back()
   }
+}
+
+fn App.set_in_force(edit self) {
+  _ = @change((edit pricing, edit _) => pricing.put_in_force())
+  @notice = :done(now_in_force)
+}
+
+fn App.go_back(edit self) {
+  restored = @review.pricing.as_in_force() else panic("b asks only if there's a tariff in force")
+  _ = @change((edit pricing, edit _) => pricing = restored)
+  @notice = :done(back_in_force)
 }
 
 // Opens the list of splits at the first that's in the selected band or above it.

@@ -2,6 +2,7 @@ import ./band { Band }
 import ./model
 import ./money
 import ./pricing { Limits, sample }
+import ./in_force { InForce }
 
 type Row = Int where 0 <= it <= 5
 type Typed = Int where -1 <= it <= 25
@@ -92,7 +93,7 @@ fn App.take_step(edit self, step: Step, edit expected: Pricing) {
       if has_payments { _ = expected.payments.remove(payment) }
     }
     :set_in_force(is_meant) => {
-      @set_in_force()
+      @request_set_in_force()
       if not model.is_covered(expected) { fail Refusal { message: "a gap or an overlap" } }
       if not @answer_any(:replace_in_force, is_meant, expected) and expected.in_force is not none {
         return
@@ -102,7 +103,7 @@ fn App.take_step(edit self, step: Step, edit expected: Pricing) {
       expected.in_force = InForce { smallest, largest, bands: expected.bands }
     }
     :go_back(is_meant) => {
-      @go_back_to_in_force()
+      @request_go_back()
       kept = expected.in_force else fail Refusal { message: "nothing in force" }
       if not @answer_any(:go_back, is_meant, expected) { return }
       expected.limits = Limits { ..expected.limits, smallest: kept.smallest, largest: kept.largest }
@@ -146,6 +147,6 @@ test "bands that start together, or are repeated, are compared in any order" {
   )
   proposal = Pricing { ..sample(), bands: sample().bands + proposed }
   var app = App(model.with_in_force(proposal, Pricing { ..proposal, bands: sample().bands + kept }))
-  if each(false, true) { app.set_in_force() } else { app.go_back_to_in_force() }
+  if each(false, true) { app.request_set_in_force() } else { app.request_go_back() }
   expect (app.mode is :asking(_)) == is_asked and app.earlier.is_empty()
 }

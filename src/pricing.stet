@@ -68,6 +68,22 @@ pub fn Pricing.fee(self, amount: Amount) -> Charge? {
   (try @band_for(amount)).fee(amount)
 }
 
+// Whether `after` has the bands and the permitted amounts of `before` as its tariff in force.
+pub spec fn is_put_in_force(before: Pricing, after: Pricing) -> Bool {
+  after.in_force is some(kept)
+    and is_permutation(kept.bands, before.bands)
+    and kept.smallest == before.limits.smallest
+    and kept.largest == before.limits.largest
+}
+
+// Makes the table's own bands and permitted amounts its tariff in force. InForce checks that they
+// have no gap or overlap.
+pub fn Pricing.put_in_force(edit self) {
+  claim is_put_in_force(old self, self)
+
+  @in_force = InForce { smallest: @limits.smallest, largest: @limits.largest, bands: @bands }
+}
+
 // Returns the table with the bands and the permitted amounts of its tariff in force, if it has one.
 pub fn Pricing.as_in_force(self) -> Pricing? {
   claim (result is none) == (@in_force is none)

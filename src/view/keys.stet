@@ -90,8 +90,8 @@ fn browsing_keys(edit app: App) -> Export? {
 
   if is_pressed('u') { app.undo() }
   if is_pressed('U') { app.redo() }
-  if is_pressed('f') { app.set_in_force() }
-  if is_pressed('b') { app.go_back_to_in_force() }
+  if is_pressed('f') { app.request_set_in_force() }
+  if is_pressed('b') { app.request_go_back() }
   if is_pressed('c') { app.open_comparison() }
   if is_pressed('s') { app.open_splits() }
   if is_pressed('q') { ui.quit() }
