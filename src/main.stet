@@ -4,7 +4,6 @@
 // Exports go there too.
 import cli
 import io
-import json
 import screen_io { ScreenIo }
 import sockets
 import terminal
@@ -40,13 +39,16 @@ const time_to_stop = 5s
 
 const save_interval = 250ms
 
-// `saved` is the table that the file held when it was last read or written.
 type State {
   app: App,
   file: TableFile,
+  // The table that this run started with.
   opened: Pricing,
+  // The table that the file held when it was last read or written. It's none if there's no file
+  // yet, or the last save failed.
   saved: Pricing?,
-  has_saved_edit: Bool = false,
+  // Whether any save so far has written a table other than `opened`.
+  was_edit_ever_saved: Bool = false,
 }
 
 fn open(folder: Path) -> State {
@@ -63,12 +65,14 @@ fn notice_of_copy(folder: Path) -> Notice? {
   :warning("Edits that couldn't be saved are in {try name}.")
 }
 
-fn State.is_edited(self) -> Bool { @opened != @app.review.pricing }
-
-// Once an edit has been saved, undoing it is work that can be lost, too.
-fn State.has_work(self) -> Bool { @is_edited() or @has_saved_edit }
-
+// Whether the table on the screen is the one that was last read or written.
 fn State.is_saved(self) -> Bool { @saved == @app.review.pricing }
+
+fn State.differs_from_opened(self) -> Bool { @opened != @app.review.pricing }
+
+// Whether the user has done anything that a failed save would lose. Once an edit has been saved,
+// that includes undoing it.
+fn State.has_edits_to_lose(self) -> Bool { @differs_from_opened() or @was_edit_ever_saved }
 
 fn State.save(edit self, folder: Path) {
   claim before TableFile.save(_, into, written) {
@@ -87,7 +91,7 @@ fn State.save(edit self, folder: Path) {
 
   @saved = @app.review.pricing
   @app.save_failure = none
-  if @is_edited() { @has_saved_edit = true }
+  if @differs_from_opened() { @was_edit_ever_saved = true }
 }
 
 // This runs after every key or timer.
@@ -142,46 +146,57 @@ fn main() -> u8 {
   folder = options.folder.path()
   var state = open(folder) catch e { return io.report(1, "feebands: can't open table.json: {e}") }
   ending = run_on_screen(folder, edit state) catch e {
-    if state.has_work() { _ = save_or_print(folder, edit state) }
+    if state.has_edits_to_lose() { _ = close(folder, edit state) }
     return io.report(1, "feebands: can't use the terminal: {e}")
   }
 
-  if not save_or_print(folder, edit state) { return 1 }
+  if not close(folder, edit state) { return 1 }
   match ending {
     :quit => 0
     :interrupted => 130  // as a shell reports Ctrl-C
   }
 }
 
-// Returns false if the table couldn't be saved. It's printed then, and copied if it was edited.
-fn save_or_print(folder: Path, edit state: State) -> Bool {
+// The last thing that the editor does. Returns false if the table couldn't be saved. It's printed
+// then, and copied if there are edits to lose.
+fn close(folder: Path, edit state: State) -> Bool {
   claim if result { state.is_saved() } else { Console.print called }
 
   // An earlier save doesn't count, since anything may have happened to the file after it.
-  claim if old state.is_edited() { TableFile.save returned _ or Console.print called }
+  claim if old state.differs_from_opened() { TableFile.save returned _ or Console.print called }
 
   // Printing isn't enough, since the terminal may have gone.
-  claim if old state.is_edited() { TableFile.save returned _ or io.save_new called }
+  claim if old state.differs_from_opened() { TableFile.save returned _ or io.save_new called }
   claim before copies.keep(into, kept) {
     into == folder
       and kept == old state.app.review.pricing
-      and old state.has_work()
+      and old state.has_edits_to_lose()
       and not (TableFile.save returned _)
   }
 
   // A signal mustn't cut this short. The print comes after it, since that can block.
-  of_copy = sockets.ignore_signals([:hup, :int, :term, :quit], () => {
-    if state.is_edited() or not state.is_saved() { state.save(folder) }
-    if state.is_saved() or not state.has_work() { return "" }
-    path = copies.keep(folder, state.app.review.pricing) catch e {
-      return "\nfeebands: a copy couldn't be written either: {e}"
-    }
-
-    "\nfeebands: a copy is in {path.display()}"
-  })
-
+  copied =
+    sockets.ignore_signals([:hup, :int, :term, :quit], () => save_or_copy(folder, edit state))
   reason = state.app.save_failure else return true
-  Console.print(json.pretty(json.encode(state.app.review.pricing)))
-  io.print_error("feebands: can't save the table, so it's printed above: {reason}{of_copy}")
+  print_unsaved(state.app.review.pricing, reason, copied)
   false
+}
+
+type CopyResult = not_needed | written(Path) | failed(io.Error)
+
+fn save_or_copy(folder: Path, edit state: State) -> CopyResult {
+  if state.differs_from_opened() or not state.is_saved() { state.save(folder) }
+  if state.is_saved() or not state.has_edits_to_lose() { return :not_needed }
+  :written(copies.keep(folder, state.app.review.pricing) catch e { return :failed(e) })
+}
+
+fn print_unsaved(pricing: Pricing, reason: Str, copied: CopyResult) {
+  about_copy: Text = match copied {
+    :not_needed => ""
+    :written(path) => "\nfeebands: a copy is in {path.display()}"
+    :failed(e) => "\nfeebands: a copy couldn't be written either: {e}"
+  }
+
+  Console.print(table_file.text_of(pricing))
+  io.print_error("feebands: can't save the table, so it's printed above: {reason}{about_copy}")
 }

@@ -1,5 +1,6 @@
 // Helpers for the tests that run the real main, and then the tests of how it starts, reads keys and
 // ends. The other subjects have files of their own, such as saving.tests and exports.tests.
+import json
 import tasks
 import ./changes
 import ./keyboard { backspace, ctrl_c, down, escape, right }
@@ -39,7 +40,7 @@ pub fn Editor.wait(edit self) -> Text {
 pub fn Editor.pricing(self) -> Pricing { @state.app.review.pricing }
 
 // Does what main does as it ends. Returns false if the table couldn't be saved.
-pub fn Editor.close(edit self) -> Bool { save_or_print("fees", edit @state) }
+pub fn Editor.close(edit self) -> Bool { close("fees", edit @state) }
 
 pub fn editor_after_f() -> Editor {
   run_as_written()

@@ -19,15 +19,18 @@ pub ChangedElsewhere is Shown {
   fn text(self) -> LogLine { "something else has changed table.json since it was opened" }
 }
 
-pub fn contents_of(pricing: Pricing) -> List<u8> {
-  "{json.pretty(json.encode(pricing))}\n".into_bytes()
-}
+fn path_in(folder: Path) -> Path { "{folder}/table.json" }
+
+// The table as it's saved or printed, without the last newline.
+pub fn text_of(pricing: Pricing) -> Text { json.pretty(json.encode(pricing)) }
+
+pub fn contents_of(pricing: Pricing) -> List<u8> { "{text_of(pricing)}\n".into_bytes() }
 
 pub fn TableFile.new() -> TableFile { TableFile {} }
 
 // Returns none if there's no table yet.
 pub fn TableFile.load(edit self, folder: Path) -> Pricing? {
-  contents = io.read("{folder}/table.json") catch io.Error { reason: :missing, .. } { return none }
+  contents = io.read(path_in(folder)) catch io.Error { reason: :missing, .. } { return none }
   pricing = json.decode_saved<Pricing>(contents)
   @known = [contents]
   pricing
@@ -41,9 +44,7 @@ pub fn TableFile.check_unchanged(self, folder: Path) {
   claim never uses files except [files.read]
 
   // Reading a pipe would freeze the editor.
-  opened = file_details.open_regular_file(
-    "{folder}/table.json"
-  ) catch io.Error { reason: :missing, .. } {
+  opened = file_details.open_regular_file(path_in(folder)) catch io.Error { reason: :missing, .. } {
     return
   }
 
@@ -58,7 +59,7 @@ pub fn TableFile.save(edit self, folder: Path, pricing: Pricing) {
 
   contents = contents_of(pricing)
   io.make_folders(folder)
-  io.update("{folder}/table.json", wait: longest_wait, current => {
+  io.update(path_in(folder), wait: longest_wait, current => {
     if current is some(bytes) and not @is_ours(bytes) { fail ChangedElsewhere {} }
     @known.push_unique(contents)
     contents
