@@ -1,16 +1,16 @@
 import ./band { Band }
 import ./model
-import ./money
+import ./money { Step }
 import ./pricing { Limits, sample }
 import ./in_force { InForce }
 
 type Row = Int where 0 <= it <= 5
 type Typed = Int where -1 <= it <= 25
 
-type Step =
+type Action =
   | type_limit(LimitField, Typed)
   | type_band(Row, BandField, Typed)
-  | type_step(Row, money.Step?)
+  | type_step(Row, Step?)
   | type_payment(Row, PaymentField, Typed)
   | add_band(Row)
   | delete_band(Row)
@@ -44,9 +44,10 @@ fn App.answer_any(edit self, question: Question, is_meant: Bool, before: Pricing
   is_asked and is_meant
 }
 
-// Takes the step in the editor, and then edits `expected`. Fails if the edit should be refused.
-fn App.take_step(edit self, step: Step, edit expected: Pricing) {
-  match step {
+// Performs the action in the editor, and then edits `expected`. Fails if the edit should be
+// refused.
+fn App.perform(edit self, action: Action, edit expected: Pricing) {
+  match action {
     :type_band(row, _, _)
       | :type_step(row, _)
       | :type_payment(row, _, _)
@@ -60,7 +61,7 @@ fn App.take_step(edit self, step: Step, edit expected: Pricing) {
 
   (band, payment) = (@cursor.band, @cursor.payment)
   (has_bands, has_payments) = (expected.bands.size > 0, expected.payments.size > 0)
-  match step {
+  match action {
     :type_limit(field, typed) => @enter(:limit(field), "{typed}", edit expected)
     :type_band(_, field, typed) => if has_bands {
       @enter(:band(band, field), "{typed}", edit expected)
@@ -114,16 +115,16 @@ fn App.take_step(edit self, step: Step, edit expected: Pricing) {
   }
 }
 
-test "edits, undo and redo agree with a plain list of tables" (seed: Int, steps: [Step; 20]) {
+test "edits, undo and redo agree with a plain list of tables" (seed: Int, actions: [Action; 20]) {
   var app = App(each(model.small_table(seed), model.small_pair(seed).1))
   var history: List<Pricing> = [app.review.pricing], at = 0
-  for step in steps {
+  for action in actions {
     var expected = copy history[at], is_refused = false
     app.notice = none
-    app.take_step(step, edit expected) catch _ { is_refused = true }
+    app.perform(action, edit expected) catch _ { is_refused = true }
     expected.bands.sort_by(band => band.from)
-    if step is :undo | :redo {
-      next = if step is :undo { at - 1 } else { at + 1 }
+    if action is :undo | :redo {
+      next = if action is :undo { at - 1 } else { at + 1 }
       if 0 <= next < history.size { at = next } else { is_refused = true }
     } else if not is_refused and expected != history[at] {
       at += 1

@@ -3,7 +3,7 @@ import unicode
 import ./band { Band }
 import ./coverage { Fault }
 import ./money { Amount, Cedis, show }
-import ./review { BandReview, Dodge, Review }
+import ./review { BandReview, EasySplit, Review }
 import ./splits
 import ./ways { Way }
 
@@ -11,7 +11,7 @@ pub table Kind | title: Str {
   gap          | "Gap"
   overlap      | "Overlap"
   loss         | "Loss"
-  avoidable    | "Easily avoided"
+  easy         | "Easily avoided"
 }
 
 pub data Finding { kind: Kind, text: Text }
@@ -26,7 +26,7 @@ pub fn list(review: Review) -> List<Finding> {
   claim count_of(result, :gap) == review.faults.count(fault => fault.bands == 0)
   claim count_of(result, :overlap) == review.faults.count(fault => fault.bands > 0)
   claim count_of(result, :loss) == review.bands.count(verdict => verdict.loss is not none)
-  claim count_of(result, :avoidable) == review.bands.count(verdict => verdict.dodge is not none)
+  claim count_of(result, :easy) == review.bands.count(verdict => verdict.easy is not none)
 
   var found = review.faults.map(fault => of_fault(fault))
   for at, band in review.pricing.bands {
@@ -34,8 +34,8 @@ pub fn list(review: Review) -> List<Finding> {
     invariant count_of(found, :overlap) == review.faults.count(fault => fault.bands > 0)
     invariant count_of(found, :loss)
       == review.bands[..at].count(verdict => verdict.loss is not none)
-    invariant count_of(found, :avoidable)
-      == review.bands[..at].count(verdict => verdict.dodge is not none)
+    invariant count_of(found, :easy)
+      == review.bands[..at].count(verdict => verdict.easy is not none)
 
     found.append(of_band(at, band, review.bands[at]))
   }
@@ -46,7 +46,7 @@ pub fn list(review: Review) -> List<Finding> {
 fn of_band(at: Size, band: Band, verdict: BandReview) -> List<Finding> {
   claim count_of(result, :gap) == 0 and count_of(result, :overlap) == 0
   claim count_of(result, :loss) == Int(verdict.loss is not none)
-  claim count_of(result, :avoidable) == Int(verdict.dodge is not none)
+  claim count_of(result, :easy) == Int(verdict.easy is not none)
 
   name = "Band {at + 1} ({range(band.from, band.to)})"
   var found = List<Finding>()
@@ -54,8 +54,8 @@ fn of_band(at: Size, band: Band, verdict: BandReview) -> List<Finding> {
     found.push(Finding { kind: :loss, text: "{name} {loss_text(band, amount)}" })
   }
 
-  if verdict.dodge is some(dodge) {
-    found.push(Finding { kind: :avoidable, text: "{name}. {dodge_text(dodge)}" })
+  if verdict.easy is some(easy) {
+    found.push(Finding { kind: :easy, text: "{name}. {easy_text(easy)}" })
   }
 
   found
@@ -78,8 +78,8 @@ fn loss_text(band: Band, amount: Amount) -> Text {
     + "the agent gets {show(commission)}."
 }
 
-fn dodge_text(dodge: Dodge) -> Text {
-  (split, way) = (dodge.split, dodge.way)
+fn easy_text(easy: EasySplit) -> Text {
+  (split, way) = (easy.split, easy.way)
   "Sending {split.cedis.with_commas()} as {pieces(way)} costs {show(way.cost)} in place of "
     + "{show(split.fee)}, which saves {show(split.saving(way))}."
 }

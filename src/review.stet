@@ -8,14 +8,15 @@ import ./revenue { Revenue }
 import ./splits { Split }
 import ./ways { Way }
 
-// The amount in a band that saves most in a few payments, and those payments.
-pub data Dodge { split: Split, way: Way }
+// What makes a band easily avoided: the amount in it that saves most in a few payments, and those
+// payments.
+pub data EasySplit { split: Split, way: Way }
 
 pub data BandReview {
   // The permitted amount on which the band loses most.
   loss: Amount?,
   // It's there if the band is easily avoided.
-  dodge: Dodge?,
+  easy: EasySplit?,
   // Whether any split saves anything on an amount in the band.
   has_splits: Bool,
   // Whether it holds a permitted whole-cedi amount above the check's limit.
@@ -79,20 +80,25 @@ spec fn is_worst_loss(limits: Limits, band: Band, loss: Amount?) -> Bool {
 }
 
 // It's the short way of a split that's in the band, and it saves enough.
-spec fn is_dodge(found: [Split], band: Band, least_saving: Amount, dodge: Dodge) -> Bool {
-  found.has(dodge.split)
-    and is_in_band(band, dodge.split)
-    and dodge.split.short == dodge.way
-    and saved(dodge.split, dodge.way) >= least_saving.units
+spec fn is_easy_split(found: [Split], band: Band, least_saving: Amount, easy: EasySplit) -> Bool {
+  found.has(easy.split)
+    and is_in_band(band, easy.split)
+    and easy.split.short == easy.way
+    and saved(easy.split, easy.way) >= least_saving.units
 }
 
-// If a short way saves enough on an amount in the band, there's a dodge that saves as much.
-spec fn misses_no_dodge(found: [Split], band: Band, least_saving: Amount, dodge: Dodge?) -> Bool {
+// If a short way saves enough on an amount in the band, there's an easy split that saves as much.
+spec fn misses_no_easy_split(
+  found: [Split],
+  band: Band,
+  least_saving: Amount,
+  easy: EasySplit?,
+) -> Bool {
   every split in found {
     if is_in_band(band, split)
         and split.short is some(way)
         and saved(split, way) >= least_saving.units {
-      dodge is some(best) and saved(best.split, best.way) >= saved(split, way)
+      easy is some(best) and saved(best.split, best.way) >= saved(split, way)
     }
   }
 }
@@ -115,8 +121,8 @@ spec fn holds_amount_over_limit(limits: Limits, band: Band) -> Bool {
 spec fn is_review_of(pricing: Pricing, found: [Split], band: Band, verdict: BandReview) -> Bool {
   least_saving = pricing.limits.easy_saving
   is_worst_loss(pricing.limits, band, verdict.loss)
-    and (if verdict.dodge is some(dodge) { is_dodge(found, band, least_saving, dodge) })
-    and misses_no_dodge(found, band, least_saving, verdict.dodge)
+    and (if verdict.easy is some(easy) { is_easy_split(found, band, least_saving, easy) })
+    and misses_no_easy_split(found, band, least_saving, verdict.easy)
     and verdict.has_splits == found.any(split => is_in_band(band, split))
     and verdict.is_over_limit == holds_amount_over_limit(pricing.limits, band)
     and verdict.is_all_checked == splits.is_all_checked(pricing, band)
@@ -142,7 +148,7 @@ fn review_band(pricing: Pricing, faults: [Fault], found: [Split], band: Band) ->
   is_in_overlap = faults.any(fault => band.has_whole_cedi(fault.from, fault.to))
   BandReview {
     loss: permitted_loss(limits, band),
-    dodge: best_dodge(inside, limits.easy_saving),
+    easy: best_easy_split(inside, limits.easy_saving),
     has_splits: not inside.is_empty(),
     is_over_limit,
     is_all_checked: not is_over_limit and not is_in_overlap,
@@ -157,8 +163,8 @@ fn permitted_loss(limits: Limits, band: Band) -> Amount? {
 }
 
 // A tie goes to the lowest amount.
-fn best_dodge(found: [Split], least_saving: Amount) -> Dodge? {
-  dodges = found.filter_map(split => Dodge { split, way: try split.short })
-  best = try dodges.min_by(dodge => -dodge.split.saving(dodge.way))
+fn best_easy_split(found: [Split], least_saving: Amount) -> EasySplit? {
+  candidates = found.filter_map(split => EasySplit { split, way: try split.short })
+  best = try candidates.min_by(easy => -easy.split.saving(easy.way))
   if best.split.saving(best.way) >= least_saving { best } else { none }
 }

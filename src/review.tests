@@ -1,8 +1,8 @@
 import ./model
 import ./pricing { sample }
 
-fn dodged_amounts(pricing: Pricing) -> List<Size?> {
-  Review(pricing).bands.map(band => band.dodge?.split.cedis)
+fn easy_amounts(pricing: Pricing) -> List<Size?> {
+  Review(pricing).bands.map(band => band.easy?.split.cedis)
 }
 
 test "the sample loses money only at the bottom of its second band" {
@@ -21,9 +21,9 @@ test "a band is easily avoided from the saving that staff set" {
   // 1,000 costs 11.00, and two payments of 500 cost 5.00.
   var pricing = sample()
   pricing.limits.easy_saving = 6
-  expect dodged_amounts(pricing) == [none, none, none, 1_000, none]
+  expect easy_amounts(pricing) == [none, none, none, 1_000, none]
   pricing.limits.easy_saving = 6.01
-  expect dodged_amounts(pricing)[3] is none and Review(pricing).bands[3].has_splits
+  expect easy_amounts(pricing)[3] is none and Review(pricing).bands[3].has_splits
 }
 
 test "a saving that takes four payments isn't easy" {
@@ -33,7 +33,7 @@ test "a saving that takes four payments isn't easy" {
     Band { from: 300.01, to: 10_000, flat: 5 },
   ]
   pricing = Pricing { ..sample(), bands }
-  expect dodged_amounts(pricing) == [none, 101, none] and Review(pricing).bands[2].has_splits
+  expect easy_amounts(pricing) == [none, 101, none] and Review(pricing).bands[2].has_splits
 }
 
 test "a review agrees with the plain model" (seed: Int) {
@@ -50,7 +50,7 @@ test "a review agrees with the plain model" (seed: Int) {
     (verdict, (fees, commissions)) = (review.bands[at], model.takings(pricing, band))
     expect verdict.revenue.fees == fees and verdict.revenue.commissions == commissions
     expect (verdict.loss is not none) == (model.loss(pricing, band) > 0)
-    expect verdict.dodge?.split.cedis == model.easiest(pricing, savings, band)?.cedis
+    expect verdict.easy?.split.cedis == model.easiest(pricing, savings, band)?.cedis
     expect verdict.has_splits == savings.any(saving => model.is_in(band, saving.cedis * 100))
   }
 }

@@ -129,7 +129,7 @@ fn findings_pane(review: Review) {
       ui.styled_text([
         Run {
           text: "{finding.kind.title}: ",
-          style: if finding.kind is :avoidable { doubtful } else { bad },
+          style: if finding.kind is :easy { doubtful } else { bad },
         },
         Run { text: finding.text },
       ])

@@ -84,13 +84,13 @@ fn band_columns(app: App, focused: Cell?) -> List<Column> {
 fn flags_run(app: App, row: Size) -> Run {
   // Neither flag hides the other.
   claim result.text.starts_with("loss") == (app.review.bands[row].loss is not none)
-    and result.text.ends_with("easy") == (app.review.bands[row].dodge is not none)
+    and result.text.ends_with("easy") == (app.review.bands[row].easy is not none)
 
   // Only a band that has passed every check is blank, and every such band is.
   claim result.text.is_empty() == review.has_passed(app.review, row)
 
   verdict = app.review.bands[row]
-  match (verdict.loss is not none, verdict.dodge is not none) {
+  match (verdict.loss is not none, verdict.easy is not none) {
     (true, true) => Run { text: "loss, easy", style: bad }
     (true, false) => Run { text: "loss", style: bad }
     (false, true) => Run { text: "easy", style: doubtful }
