@@ -1,8 +1,7 @@
 // Puts a comparison into words, which are the same on the screen and in the export.
 import unicode
 import ./comparison { Comparison, Payers, Side }
-import ./findings
-import ./money { show, show_change, show_total }
+import ./money { show, show_change, show_range, show_total }
 import ./pricing { Limits }
 import ./ranges { Difference, Range }
 
@@ -66,7 +65,7 @@ fn payer_counts(payers: Payers) -> Text {
 }
 
 fn range_text(range: Range) -> Text {
-  amounts = findings.range(range.from, range.to)
+  amounts = show_range(range.from, range.to)
   match range.change {
     :no_longer_permitted => "{amounts}: no longer permitted\n"
     :no_fee => "{amounts}: no fee\n"
@@ -90,7 +89,7 @@ fn size_text(top: Difference) -> Text { "{show(top.high - top.low)} at {show(top
 
 fn notes(limits: Limits) -> Text {
   "Net assumes that nobody splits a payment. Fees at risk are the savings on those that two or three "
-    + "whole-cedi payments send for at least {show(max(limits.easy_saving, money.pesewa))} less. "
+    + "whole-cedi payments send for at least {show(limits.least_easy_saving())} less. "
     + "A payment isn't checked for that if it has pesewas or is above {limits.check_up_to.with_commas()}, "
     + "and isn't compared if either side gives it no fee.\n"
 }

@@ -2,7 +2,7 @@
 import unicode
 import ./band { Band }
 import ./coverage { Fault }
-import ./money { Amount, Cedis, show }
+import ./money { Amount, Cedis, show, show_range }
 import ./review { BandReview, EasySplit, Review }
 import ./splits
 import ./ways { Way }
@@ -48,7 +48,7 @@ fn of_band(at: Size, band: Band, verdict: BandReview) -> List<Finding> {
   claim count_of(result, :loss) == Int(verdict.loss is not none)
   claim count_of(result, :easy) == Int(verdict.easy is not none)
 
-  name = "Band {at + 1} ({range(band.from, band.to)})"
+  name = "Band {at + 1} ({show_range(band.from, band.to)})"
   var found = List<Finding>()
   if verdict.loss is some(amount) {
     found.push(Finding { kind: :loss, text: "{name} {loss_text(band, amount)}" })
@@ -64,7 +64,7 @@ fn of_band(at: Size, band: Band, verdict: BandReview) -> List<Finding> {
 pub fn of_fault(fault: Fault) -> Finding {
   claim result.kind == if fault.bands == 0 { Kind.gap } else { Kind.overlap }
 
-  amounts = range(fault.from, fault.to)
+  amounts = show_range(fault.from, fault.to)
   if fault.bands == 0 {
     return Finding { kind: :gap, text: "No band covers {amounts}." }
   }
@@ -82,10 +82,6 @@ fn easy_text(easy: EasySplit) -> Text {
   (split, way) = (easy.split, easy.way)
   "Sending {split.cedis.with_commas()} as {pieces(way)} costs {show(way.cost)} in place of "
     + "{show(split.fee)}, which saves {show(split.saving(way))}."
-}
-
-pub fn range(from: Cedis, to: Cedis) -> Text {
-  if from == to { show(from) } else { "{show(from)} to {show(to)}" }
 }
 
 // As in 2×500 + 20.
@@ -131,9 +127,7 @@ pub fn report(review: Review) -> Text {
   rows: List<List<Text>> = list(review).map(finding => [Text(finding.kind.title), finding.text])
   text.add(if rows.is_empty() { "None found.\n" } else { unicode.format_table(rows, []) })
   text.add("\nA band is easily avoided if at most {splits.easy_payments} whole-cedi payments ")
-  text.add(
-    "in place of one save {show(max(review.pricing.limits.easy_saving, money.pesewa))} or more.\n"
-  )
+  text.add("in place of one save {show(review.pricing.limits.least_easy_saving())} or more.\n")
   text.add("{scope(review)}\n")
   text
 }

@@ -29,6 +29,11 @@ pub fn share(amount: Amount, rate: Percent) -> Amount {
 // As in 1,250.50.
 pub fn show(sum: Cedis) -> Text { sum.text().with_commas() }
 
+// As in 1.00 to 50.00, or just 1.00 if the two are the same.
+pub fn show_range(from: Cedis, to: Cedis) -> Text {
+  if from == to { show(from) } else { "{show(from)} to {show(to)}" }
+}
+
 // Shows a total that may be too large for Cedis.
 pub fn show_total(pesewas: i128) -> Text {
   sign = if pesewas < 0 { "-" } else { "" }

@@ -3,7 +3,7 @@ import json { Json }
 import ./band { Band, Charge }
 import ./coverage
 import ./in_force { InForce }
-import ./money { Amount, Cedis }
+import ./money { Amount, Cedis, pesewa }
 
 // The time to check for splits grows with the square of this number of cedis.
 pub type CheckLimit = Int where 1 <= it <= 10_000
@@ -34,6 +34,10 @@ pub data Pricing {
 pub Pricing is Json { is_saved = true }
 
 pub fn Limits.permits(self, amount: Cedis) -> Bool { @smallest <= amount <= @largest }
+
+// The least that an easy split saves, as the user is told it. Pieces that save nothing aren't a
+// split, so an Easy saving of 0 works as one pesewa.
+pub fn Limits.least_easy_saving(self) -> Amount { max(@easy_saving, pesewa) }
 
 // Returns the band cut down to its permitted amounts, or none if it has none.
 pub fn Limits.permitted_part(self, band: Band) -> Band? {
