@@ -1,7 +1,8 @@
 // Finds where a band pays the agent more than it charges the customer.
 import ./band { Band }
+import ./exact_charges { exact_commission, exact_fee }
 import ./money { Amount, Cedis }
-import ./periods { exact_commission, exact_fee }
+import ./periods
 
 // What the agent gets beyond the fee on a payment of so many pesewas. It's negative for a profit.
 spec fn exact_loss(band: Band, pesewas: Int) -> Int {

@@ -1,5 +1,6 @@
 // A band's rounding repeats as the amount grows, so a search needn't try every pesewa.
 import ./band { Band }
+import ./exact_charges { exact_commission, uncapped_fee }
 import ./money { whole_rate }
 
 // Returns the pesewas after which the band's rounding repeats. Any rate takes a whole number of
@@ -15,26 +16,6 @@ pub spec fn suits(band: Band, period: Int) -> Bool {
   period == 100_000
     or (period == 50_000 and band.step != 0.1)
     or (period == 10_000 and band.step is none)
-}
-
-spec fn exact_share(pesewas: Int, rate: Int) -> Int { (pesewas * rate + 5_000) / 10_000 }
-
-spec fn stepped(band: Band, fee: Int) -> Int {
-  step = band.step else return fee
-  if step == 0.05 { (fee + 4) / 5 * 5 } else { (fee + 9) / 10 * 10 }
-}
-
-pub spec fn uncapped_fee(band: Band, pesewas: Int) -> Int {
-  stepped(band, band.flat.units + exact_share(pesewas, band.rate.units))
-}
-
-pub spec fn exact_fee(band: Band, pesewas: Int) -> Int {
-  uncapped = uncapped_fee(band, pesewas)
-  if band.cap is some(cap) { min(uncapped, cap.units) } else { uncapped }
-}
-
-pub spec fn exact_commission(band: Band, pesewas: Int) -> Int {
-  band.agent_flat.units + exact_share(pesewas, band.agent_rate.units)
 }
 
 // Each period adds the same to the fee before its cap, and the same to the commission.

@@ -1,7 +1,8 @@
 // Finds where one band's fee is furthest above another's, without trying every pesewa.
 import ./band { Band }
+import ./exact_charges { exact_fee, uncapped_fee }
 import ./money { Amount, Cedis, pesewa }
-import ./periods { exact_fee, uncapped_fee }
+import ./periods
 
 // How much more a payment of so many pesewas costs in `after`. It's negative for a cut.
 pub spec fn exact_rise(before: Band, after: Band, pesewas: Int) -> Int {
