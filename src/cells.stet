@@ -2,6 +2,7 @@
 import ./band { Band }
 import ./money { Amount, Percent, Step, show, show_rate }
 import ./pricing { CheckLimit, Count, Limits, Pricing }
+import ./typed_numbers
 
 pub table LimitField | title: Str           | hint: Str {
   smallest           | "Smallest"           | "The smallest payment that's permitted."
@@ -120,26 +121,30 @@ fn with_range(band: Band, from: Amount, to: Amount) -> Band {
 }
 
 fn amount(typed: Str) -> Amount {
-  money.read_amount(typed)
+  typed_numbers.read_amount(typed)
     else fail Refusal { message: "Type cedis from 0 to 1,000,000, with at most two decimals." }
 }
 
 fn rate(typed: Str) -> Percent {
-  money.read_rate(typed)
+  typed_numbers.read_rate(typed)
     else fail Refusal { message: "Type a percentage from 0 to 100, with at most two decimals." }
 }
 
 fn step(typed: Str) -> Step {
-  money.read_step(typed) else fail Refusal { message: "Type 0.05 or 0.10, or leave it empty." }
+  typed_numbers.read_step(typed)
+    else fail Refusal { message: "Type 0.05 or 0.10, or leave it empty." }
 }
 
 fn count(typed: Str) -> Count {
-  if money.read_whole(typed) is some(number) and Count.of(number) is some(valid) { return valid }
+  if typed_numbers.read_whole(typed) is some(number) and Count.of(number) is some(valid) {
+    return valid
+  }
+
   fail Refusal { message: "Type a whole number from 0 to 1,000,000,000." }
 }
 
 fn check_limit(typed: Str) -> CheckLimit {
-  if money.read_whole(typed) is some(number) and CheckLimit.of(number) is some(valid) {
+  if typed_numbers.read_whole(typed) is some(number) and CheckLimit.of(number) is some(valid) {
     return valid
   }
 
