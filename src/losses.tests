@@ -1,4 +1,5 @@
 import ./model
+import ./money { Hundredths, Step }
 
 test "a flat commission loses most at the bottom of a band that charges a percentage" {
   expect worst_loss(Band { from: 50.01, to: 250, rate: 1, agent_flat: 0.6 }) == 50.01
@@ -18,25 +19,6 @@ test "a loss that only rounding causes is found, though neither end has one" {
   expect worst_loss(Band { ..band, to: 2 }) == 1.49
 }
 
-test "it agrees with trying every pesewa" (from: u16, width: u16, charges: [u8; 4], cap: u8?) {
-  band = Band {
-    from: Cedis.units(from),
-    to: Cedis.units(Int(from) + width),
-    flat: Cedis.units(charges[0]),
-    rate: money.Hundredths.units(charges[1]),
-    cap: if cap is some(pesewas) { Cedis.units(pesewas) } else { none },
-    agent_flat: Cedis.units(charges[2]),
-    agent_rate: money.Hundredths.units(charges[3]),
-  }
-
-  var most: Cedis = 0
-  for pesewas in band.from.units..=band.to.units {
-    most = max(most, band.commission(Cedis.units(pesewas)) - band.fee(Cedis.units(pesewas)))
-  }
-
-  expect (if worst_loss(band) is some(worst) { loss_on(band, worst) } else { 0 }) == most
-}
-
 test "with a Step, a loss is found though it's hundreds of cedis from either end" {
   band = Band { from: 50, to: 5_900, rate: 0.01, step: 0.1, agent_flat: 0.01, agent_rate: 0.01 }
   expect worst_loss(band) == 950
@@ -44,30 +26,51 @@ test "with a Step, a loss is found though it's hundreds of cedis from either end
   expect worst_loss(Band { ..band, to: 949.99 }) is none
 }
 
-// The rates are low and close, so that rounding matters, and most bands are several periods long.
-test "with a Step, it agrees with trying every pesewa" (
+// Gives the band low rates, and a commission that's close to its fee, so that rounding matters.
+fn with_close_charges(band: Band) -> Band {
+  (flat, rate) = (band.flat.units % 10, band.rate.units % 3 + 1)
+  Band {
+    ..band,
+    flat: Cedis.units(flat),
+    rate: Hundredths.units(rate),
+    agent_flat: Cedis.units(flat + band.agent_flat.units % 10),
+    agent_rate: Hundredths.units(rate + [0, 0, 1, -1][band.agent_rate.units % 4]),
+  }
+}
+
+// A Step makes the period longer, so a band that has one is made longer too. Most are then several
+// periods long.
+test "it agrees with trying every pesewa" (
   from: u16,
+  width: u16,
   periods: u8,
   charges: [u8; 4],
   cap: u8?,
-  step: money.Step,
+  step: Step,
 ) {
-  rate = Int(charges[1] % 3) + 1
-  band = Band {
+  has_step = each(false, true)
+  longer_by = if has_step { Int(periods % 4 + 1) * 90_000 } else { 0 }
+  drawn = Band {
     from: Cedis.units(from),
-    to: Cedis.units(from + Int(periods % 4 + 1) * 90_000),
-    flat: Cedis.units(charges[0] % 10),
-    rate: money.Hundredths.units(rate),
+    to: Cedis.units(Int(from) + width + longer_by),
+    flat: Cedis.units(charges[0]),
+    rate: Hundredths.units(charges[1]),
     cap: cap.map(pesewas => Cedis.units(pesewas)),
-    step,
-    agent_flat: Cedis.units(charges[0] % 10 + charges[2] % 10),
-    agent_rate: money.Hundredths.units(rate + [0, 0, 1, -1][charges[3] % 4]),
+    step: if has_step { step } else { none },
+    agent_flat: Cedis.units(charges[2]),
+    agent_rate: Hundredths.units(charges[3]),
   }
 
-  var most = 0
+  band = each(drawn, with_close_charges(drawn))
+  var most = 0, worst = band.from
   for pesewas in band.from.units..=band.to.units {
-    most = max(most, model.commission_in(band, pesewas) - model.fee_in(band, pesewas))
+    loss = model.commission_in(band, pesewas) - model.fee_in(band, pesewas)
+    if loss > most { (most, worst) = (loss, Cedis.units(pesewas)) }
   }
 
-  expect (if worst_loss(band) is some(worst) { loss_on(band, worst).units } else { 0 }) == most
+  // It's found too if it's on the band's last pesewa.
+  for to in [band.to, worst] {
+    found = worst_loss(Band { ..band, to })
+    expect (if found is some(amount) { loss_on(band, amount).units } else { 0 }) == most
+  }
 }

@@ -1,6 +1,5 @@
-import random
 import ./model
-import ./money { Hundredths }
+import ./money { Hundredths, Step }
 
 fn charging(flat: Amount, rate: money.Percent, cap: Amount? = none) -> Band {
   Band { from: 0, to: 1_000_000, flat, rate, cap }
@@ -21,45 +20,6 @@ test "of amounts that rise as much, it's the lowest" {
   expect steepest(charging(0, 0.75), charging(0, 0.75), 7, each(7, 1_000_000)) == 7
 }
 
-// Its cap is reached near `capped_at` pesewas.
-fn drawn_band(flat: u8, rate: Int, capped_at: Int?) -> Band {
-  cap = capped_at.map(pesewas => Cedis.units(model.charge(pesewas, flat, rate, none)))
-  charging(Cedis.units(flat), Hundredths.units(rate), cap)
-}
-
-// The rates are close, so that rounding matters, and most ranges are several periods long.
-test "it agrees with trying every pesewa" (
-  start: u16,
-  periods: u8,
-  extra: u8,
-  rate: u8,
-  changes: [u8; 2],
-  flats: [u8; 2],
-  caps: [u8?; 2],
-) {
-  (from, width) = (Int(start), Int(periods % 8) * 9_000 + extra)
-  bands = List.filled_by(
-    2,
-    side => drawn_band(
-      flats[side],
-      Int(rate) + changes[side] % 4,
-      caps[side].map(part => from + width * (part % 10) / 8),
-    ),
-  )
-
-  expect_steepest(bands[0], bands[1], from, from + width)
-}
-
-fn expect_steepest(before: Band, after: Band, from: Int, to: Int) {
-  var top = from, most = Int.min_value()
-  for pesewas in from..=to {
-    rise = model.fee_in(after, pesewas) - model.fee_in(before, pesewas)
-    if rise > most { (top, most) = (pesewas, rise) }
-  }
-
-  expect steepest(before, after, Cedis.units(from), Cedis.units(to)).units == top
-}
-
 test "with a Step on either side, the steepest may be hundreds of cedis from either end" {
   plain = charging(0, 0.01)
   (fives, tens) = (Band { ..plain, step: 0.05 }, Band { ..plain, step: 0.1 })
@@ -67,15 +27,52 @@ test "with a Step on either side, the steepest may be hundreds of cedis from eit
   expect steepest(plain, fives, 150, 5_900) == 550 and steepest(fives, plain, 150, 5_900) == 450
 }
 
-test "with Steps, it agrees with trying every pesewa" (seed: Int) {
-  var rng = random.new(seed)
-  (from, width, rate) = (rng.below(100_000), rng.below(450_000), rng.below(4))
-  steps: List<money.Step?> = [none, 0.05, 0.1]
-  bands = List.filled_by(2, _ => {
-    capped_at: Int? = if rng.chance(0.3) { from + rng.between(0, width) } else { none }
-    band = drawn_band(u8(rng.below(20)), rate + Int(rng.chance(0.3)), capped_at)
-    Band { ..band, step: steps[rng.below(3)] }
+// One side's band. Its cap is reached so many eighths of the way along the range, and some pesewas.
+data Drawn { flat: u8, extra_rate: u8, capped_at: (u8, u16)?, step: Step? }
+
+fn Drawn.band(self, least_rate: Int, from: Int, width: Int) -> Band {
+  rate = least_rate + @extra_rate % 4
+  cap = @capped_at.map(((eighths, pesewas)) => {
+    amount = from + width * (eighths % 10) / 8 + pesewas
+    Cedis.units(model.charge(amount, @flat, rate, none))
   })
 
-  expect_steepest(bands[0], bands[1], from, from + width)
+  Band { ..charging(Cedis.units(@flat), Hundredths.units(rate), cap), step: @step }
+}
+
+type Start = Int where 0 <= it < 100_000
+
+// The rates are close, so that rounding matters, and most ranges are several periods long. Steps
+// make the period longer, and matter most at low rates.
+test "it agrees with trying every pesewa" (
+  from: Start,
+  periods: u8,
+  extra: u16,
+  rate: u8,
+  sides: [Drawn; 2],
+) {
+  has_steps = each(false, true)
+  (stride, least_rate) = if has_steps { (60_000, rate % 4) } else { (9_000, rate) }
+  width = Int(periods % 8) * stride + Int(extra) % stride
+  has_caps = each(false, true)
+  bands = sides.map(side => {
+    band = side.band(least_rate, from, width)
+    Band {
+      ..band,
+      cap: if has_caps { band.cap } else { none },
+      step: if has_steps { band.step } else { none },
+    }
+  })
+
+  (before, after) = each((bands[0], bands[1]), (bands[1], bands[0]))
+  var top: Int = from, most = Int.min_value()
+  for pesewas in from..=from + width {
+    rise = model.fee_in(after, pesewas) - model.fee_in(before, pesewas)
+    if rise > most { (top, most) = (pesewas, rise) }
+  }
+
+  // It's found too if it's on the range's last pesewa.
+  for to in [from + width, top] {
+    expect steepest(before, after, Cedis.units(from), Cedis.units(to)).units == top
+  }
 }
