@@ -85,6 +85,7 @@ pub spec fn is_put_in_force(before: Pricing, after: Pricing) -> Bool {
 pub fn Pricing.put_in_force(edit self) {
   claim is_put_in_force(old self, self)
 
+  // allow(slow-guard): it runs only when f is pressed, and it's what keeps a gap out of force.
   @in_force = InForce { smallest: @limits.smallest, largest: @limits.largest, bands: @bands }
 }
 
