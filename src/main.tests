@@ -73,6 +73,26 @@ pub fn add_space_to_table() {
   io.save("fees/table.json", "{io.read_text("fees/table.json")} ")
 }
 
+test "the example in README.md runs as it's shown" {
+  run_as_written()
+  var editor = Editor()
+  expect editor.press("").contains("0.60 0% loss 14,950.00")
+  mended = editor.press("f{down}{right}{right}.10\r")
+  expect mended.contains("Net GHS 72,050.00 (+4,300.00 from the tariff in force)")
+  expect mended.contains("0.60 0% splits 19,250.00")
+  editor.expect_comparison(
+    ["Fees 134,250.00 138,550.00", "Pay more 43,000 Pay less 0 Pay the same 54,000"],
+    "50.01 to 250.00: largest rise 0.10 at 50.01, from 0.50 to 0.60",
+  )
+
+  _ = editor.press("trx")
+  expect editor.close()
+  expect io.list_names("fees") == ["changes.txt", "review.txt", "table.json", "tariff.txt"]
+  expect io.read_text("fees/tariff.txt").contains("250.00  0.10 + 1% of the amount")
+  listed = io.read_text("fees/review.txt")
+  expect listed.count("Band ") == 1 and listed.contains("Sending 1,000 as 2×500 costs 5.00")
+}
+
 test "q quits, and the terminal is put back" {
   // If the q were lost, the program would rightly keep running.
   run_as_written()
