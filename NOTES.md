@@ -57,7 +57,7 @@ These are the ones that neither SPEC.md nor README.md gives.
 
 ### Opening and closing
 - A saved table is refused if its tariff in force has a gap or an overlap, or if either has a Step that couldn't be typed. A band that's saved without a Step has none.
-- Anything that's named unsaved-N.json, where N is digits, counts as a copy, whatever it holds. The message that names one stays until the first key. A folder that can't be listed opens, and says that it couldn't look.
+- Anything that's named unsaved-N.json, where N is digits, counts as a copy, whatever it holds. Opening a folder that holds one says "Edits that couldn't be saved are in unsaved-1.json." until the first key. A folder that can't be listed opens, and says that it couldn't look.
 - A save that has waited a second for another editor's save to finish has failed.
 - If the last save fails, the exit code is 1, unless a signal ended the run. It fails if another editor has changed the file, even one that carried on from my saved table.
 - A signal that first comes during the last save, or the copy, is ignored.
